@@ -1,0 +1,14 @@
+# Notes
+
+## Open questions about the spec
+- **Is a repeated value unambiguous if every copy changes alike?** "5 of 5" becoming "7 of 7" has only one sensible result, but neither 5 has a counterpart of its own. We take the safer reading, and leave both for a person.
+- **Can the bonus for surroundings reorder sources that aren't identical?** The spec gives a bonus, and also says that surroundings break ties between identical sources. We do both: the bonus adds points to a close source, but never enough for a perfect score.
+- **Should a value be found in the target when it's spelled differently there,** as "1,000" and "1.000" are? The package knows no language's formats, so we don't guess. It's left for a person.
+
+## Rules that must always hold
+1. A perfect score means that the source is identical to my sentence, and an identical source always gets one.
+2. Among identical sources, the one whose surroundings match best comes first.
+3. A value is replaced only when there's no doubt which token of the target it is, or what it became.
+4. Every other token of the old target comes back untouched, in its place.
+5. Every difference between the old source and my sentence is either carried over or marked for a person.
+6. I get the best matches that are stored, best first. None is missed.
