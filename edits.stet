@@ -36,6 +36,23 @@ pub fn distance(earlier: [Token], current: [Token]) -> Int {
   row[0]
 }
 
+// Returns every row that `distance` passes through, from which the edits themselves can be read.
+pub fn cost_table(earlier: [Token], current: [Token]) -> List<List<Int>> {
+  claim is_table(result, earlier, current)
+
+  var rows = List.filled(earlier.size + 1, List<Int>()), row = last_row(earlier, current)
+  rows[earlier.size] = row
+  for i in reverse 0..earlier.size {
+    invariant is_row(row, earlier, current, i)
+    invariant every k in i..=earlier.size { is_row(rows[k], earlier, current, k) }
+
+    move_up(edit row, earlier, current, i)
+    rows[i] = row
+  }
+
+  rows
+}
+
 // Row i holds, for each j, the cost of turning earlier[i..] into current[j..]. In the last row,
 // nothing is left of the earlier sentence.
 fn last_row(earlier: [Token], current: [Token]) -> List<Int> {
@@ -106,4 +123,9 @@ spec fn is_row(row: [Int], earlier: [Token], current: [Token], i: Int) -> Bool {
   0 <= i <= earlier.size
     and row.size == current.size + 1
     and every j in 0..=current.size { row[j] == least_cost(earlier, current, i, j) }
+}
+
+pub spec fn is_table(rows: [List<Int>], earlier: [Token], current: [Token]) -> Bool {
+  rows.size == earlier.size + 1
+    and every i in 0..=earlier.size { is_row(rows[i], earlier, current, i) }
 }

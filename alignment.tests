@@ -1,0 +1,56 @@
+import ./model
+import ./samples { Short, built, sentence }
+
+// Writes a pairing as a=b, or as a?b if it isn't certain.
+fn drawn(earlier: Str, current: Str) -> Text {
+  align(sentence(earlier), sentence(current))
+    .map(step => match step {
+      :paired(a, b, is_certain) => "{a.text}{if is_certain { "=" } else { "?" }}{b.text}"
+      :removed(token) => "-{token.text}"
+      :added(token) => "+{token.text}"
+    })
+    .join(" ")
+}
+
+test drawn {
+  "", ""                        => ""
+  "", "go"                      => "+go"
+  "go", ""                      => "-go"
+  "pay 5 now", "pay 7 now"      => "pay=pay 5=7 now=now"
+  "pay 5 now", "pay just 7"     => "pay=pay -5 now?just +7"
+  "pay 5 now", "pay just 7 now" => "pay=pay +just 5=7 now=now"
+  "pay 5 now", "pay 7 8 now"    => "pay=pay 5?7 +8 now=now"
+  "pay 5 6 now", "pay 7 now"    => "pay=pay -5 6?7 now=now"
+}
+
+fn certain_pairings(steps: [Step]) -> List<(Int, Int)> {
+  var pairings = List<(Int, Int)>(), i = 0, j = 0
+  for step in steps {
+    if step is :paired(_, _, true) { pairings.push((i, j)) }
+    if step is not :added(_) { i += 1 }
+    if step is not :removed(_) { j += 1 }
+  }
+
+  pairings
+}
+
+test "a pairing is certain exactly when every cheapest script has it" (a: Short, b: Short) {
+  (earlier, current) = (built(a), built(b))
+  expect certain_pairings(align(earlier, current)) == model.certain_pairings(earlier, current)
+}
+
+test "the same holds for all sentences of three tokens out of four, where ties are common" {
+  choices = ["red", "1", "2", "@Ann"]
+  var sentences = List<List<Token>>()
+  for n in 0..64 {
+    sentences.push(sentence("{choices[n % 4]} {choices[n / 4 % 4]} {choices[n / 16]}"))
+  }
+
+  for earlier in sentences {
+    for whole in sentences {
+      for current in [whole[..], whole[1..]] {
+        expect certain_pairings(align(earlier, current)) == model.certain_pairings(earlier, current)
+      }
+    }
+  }
+}

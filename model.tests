@@ -1,0 +1,49 @@
+// A slow, plain version of the rules in README.md, which calls nothing of the package's.
+
+import ./tokens { Token }
+
+// One way of editing a sentence into another, with the positions of the tokens that it pairs.
+pub data Script { cost: Int, pairings: List<(Int, Int)> }
+
+// Tries every way, and keeps all that tie for the least cost.
+pub fn cheapest_scripts(a: [Token], b: [Token]) -> List<Script> {
+  scripts = scripts_from(a, b, 0, 0)
+  least = scripts.map(script => script.cost).min()
+  scripts.filter(script => script.cost == least)
+}
+
+fn scripts_from(a: [Token], b: [Token], i: Int, j: Int) -> List<Script> {
+  if i == a.size and j == b.size { return [Script { cost: 0, pairings: [] }] }
+  var scripts = List<Script>()
+  if i < a.size {
+    scripts += extended(scripts_from(a, b, i + 1, j), gap(a[i]), [])
+  }
+
+  if j < b.size {
+    scripts += extended(scripts_from(a, b, i, j + 1), gap(b[j]), [])
+  }
+
+  if i < a.size and j < b.size {
+    scripts += extended(scripts_from(a, b, i + 1, j + 1), change(a[i], b[j]), [(i, j)])
+  }
+
+  scripts
+}
+
+fn extended(scripts: [Script], cost: Int, pairings: [(Int, Int)]) -> List<Script> {
+  scripts.map(rest => Script { cost: cost + rest.cost, pairings: pairings + rest.pairings })
+}
+
+fn gap(token: Token) -> Int {
+  if token.kind == :word { 4 } else { 2 }
+}
+
+fn change(a: Token, b: Token) -> Int {
+  if a == b { 0 } else if a.kind == b.kind and a.kind != :word { 1 } else { 4 }
+}
+
+// The pairings that every cheapest script has.
+pub fn certain_pairings(a: [Token], b: [Token]) -> List<(Int, Int)> {
+  scripts = cheapest_scripts(a, b)
+  scripts[0].pairings.filter(pairing => scripts.all(script => script.pairings.has(pairing)))
+}
