@@ -47,3 +47,18 @@ pub fn certain_pairings(a: [Token], b: [Token]) -> List<(Int, Int)> {
   scripts = cheapest_scripts(a, b)
   scripts[0].pairings.filter(pairing => scripts.all(script => script.pairings.has(pairing)))
 }
+
+// Decides for each token of the target by itself whether it's replaced.
+pub fn repaired(source: [Token], target: [Token], sentence: [Token]) -> List<Token> {
+  pairings = certain_pairings(source, sentence)
+  target.map(token => {
+    is_alone =
+      source.count(other => other == token) == 1 and target.count(other => other == token) == 1
+    if token.kind == :word or not is_alone { return token }
+    for (i, j) in pairings {
+      if source[i] == token and sentence[j].kind == token.kind { return sentence[j] }
+    }
+
+    token
+  })
+}

@@ -29,3 +29,8 @@ pub table Piece | shorthand: Str {
 pub type Short = List<Piece> where it.size <= 5
 
 pub fn built(pieces: [Piece]) -> List<Token> { pieces.flat_map(piece => sentence(piece.shorthand)) }
+
+// The reverse of `sentence`.
+pub fn shorthand(tokens: [Token]) -> Text {
+  tokens.map(token => if token.kind == :name { "@{token.text}" } else { token.text }).join(" ")
+}

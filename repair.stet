@@ -1,0 +1,151 @@
+// Carries changed values over into an old target, and marks the differences that remain.
+
+import ./alignment { Step }
+import ./tokens { Token }
+
+// What became of one token of the old source, of the new sentence, or of one from each.
+pub type Mark =
+  | same(Token)
+  | replaced(earlier: Token, current: Token, target_at: Size)
+  | changed(earlier: Token, current: Token, reason: Reason)
+  | removed(Token)
+  | added(Token)
+
+// Why a change wasn't carried over. If several apply, the first of them is given.
+pub table Reason      | description: Str {
+  wording             | "it isn't a value changing to another of its kind"
+  unclear_pairing     | "the sentences could be lined up in another way"
+  repeated_in_source  | "the old source has that value more than once"
+  missing_from_target | "the old target doesn't have that value"
+  repeated_in_target  | "the old target has that value more than once"
+}
+
+pub fn Mark.needs_human(self) -> Bool {
+  claim result == not (self is :same(_) | :replaced(_, _, _))
+
+  match self {
+    :same(_) | :replaced(_, _, _) => false
+    :changed(_, _, _) | :removed(_) | :added(_) => true
+  }
+}
+
+// Returns marks that cover the old source and the new sentence, both in order.
+pub fn marks_for(source: [Token], target: [Token], sentence: [Token]) -> List<Mark> {
+  claim covers(result, source, sentence)
+  claim every mark in result { is_safe(mark, source, target) }
+
+  steps = alignment.align(source, sentence)
+  var marks = List<Mark>()
+  for at, step in steps {
+    invariant marks.flat_map(earlier_part) == steps[..at].flat_map(alignment.earlier_part)
+    invariant marks.flat_map(current_part) == steps[..at].flat_map(alignment.current_part)
+
+    marks.push(mark_for(step, source, target))
+  }
+
+  marks
+}
+
+fn mark_for(step: Step, source: [Token], target: [Token]) -> Mark {
+  match step {
+    :removed(token) => :removed(token)
+    :added(token) => :added(token)
+    :paired(earlier, current, is_certain) =>
+      mark_pairing(earlier, current, is_certain, source, target)
+  }
+}
+
+fn mark_pairing(
+  earlier: Token,
+  current: Token,
+  is_certain: Bool,
+  source: [Token],
+  target: [Token],
+) -> Mark {
+  claim is_safe(result, source, target)
+  claim (result is :replaced(_, _, _))
+    == (is_certain and earlier != current and is_unambiguous(earlier, current, source, target))
+
+  if earlier == current { return :same(earlier) }
+  if not earlier.is_replaceable_by(current) { return :changed(earlier, current, :wording) }
+  if not is_certain { return :changed(earlier, current, :unclear_pairing) }
+  if source.count(token => token == earlier) != 1 {
+    return :changed(earlier, current, :repeated_in_source)
+  }
+
+  target_at = target.find(earlier) else return :changed(earlier, current, :missing_from_target)
+  if target.count(token => token == earlier) > 1 {
+    return :changed(earlier, current, :repeated_in_target)
+  }
+
+  :replaced(earlier, current, target_at)
+}
+
+// Returns the target with the marks' replacements made. Their positions were all found in the old
+// target, so two values can trade places.
+pub fn repaired(target: [Token], marks: [Mark]) -> List<Token> {
+  proved require every mark in marks {
+    if mark is :replaced(_, _, at) { at < target.size }
+  }
+
+  claim is_repair(result, target, marks)
+
+  var tokens = copy target
+  for done, mark in marks {
+    invariant is_repair(tokens, target, marks[..done])
+
+    if mark is :replaced(_, current, target_at) { tokens[target_at] = current }
+  }
+
+  tokens
+}
+
+// Both sentences can be read back from the marks, so no difference goes unreported.
+pub spec fn covers(marks: [Mark], source: [Token], sentence: [Token]) -> Bool {
+  marks.flat_map(earlier_part) == source and marks.flat_map(current_part) == sentence
+}
+
+spec fn earlier_part(mark: Mark) -> [Token] {
+  match mark {
+    :same(token) | :replaced(token, _, _) | :changed(token, _, _) | :removed(token) => [token]
+    :added(_) => []
+  }
+}
+
+spec fn current_part(mark: Mark) -> [Token] {
+  match mark {
+    :same(token) | :replaced(_, token, _) | :changed(_, token, _) | :added(token) => [token]
+    :removed(_) => []
+  }
+}
+
+// If the mark is a replacement, it's unambiguous and it points at the old value in the target.
+pub spec fn is_safe(mark: Mark, source: [Token], target: [Token]) -> Bool {
+  if mark is :replaced(earlier, current, at) {
+    is_unambiguous(earlier, current, source, target) and at < target.size and target[at] == earlier
+  } else {
+    true
+  }
+}
+
+spec fn is_unambiguous(earlier: Token, current: Token, source: [Token], target: [Token]) -> Bool {
+  earlier.kind != :word
+    and current.kind == earlier.kind
+    and source.count(token => token == earlier) == 1
+    and target.count(token => token == earlier) == 1
+}
+
+// A position that a mark replaces has the new value, and every other position is untouched.
+pub spec fn is_repair(tokens: [Token], target: [Token], marks: [Mark]) -> Bool {
+  tokens.size == target.size and every position in 0..target.size {
+    if any mark in marks { mark is :replaced(_, _, at) and at == position } {
+      any mark in marks { puts(mark, tokens[position], position) }
+    } else {
+      tokens[position] == target[position]
+    }
+  }
+}
+
+spec fn puts(mark: Mark, token: Token, position: Int) -> Bool {
+  mark is :replaced(_, current, at) and at == position and current == token
+}

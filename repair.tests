@@ -1,0 +1,75 @@
+import ./model
+import ./samples { Short, built, sentence, shorthand }
+
+// Returns the repaired target, and then each difference that's left for a person.
+fn reuse(source: Str, target: Str, current: Str) -> Text {
+  marks = marks_for(sentence(source), sentence(target), sentence(current))
+  var text = shorthand(repaired(sentence(target), marks))
+  for mark in marks.filter(mark => mark.needs_human()) {
+    text += match mark {
+      :changed(earlier, _, reason) => " [{earlier.text}: {reason.name}]"
+      :removed(token) => " [-{token.text}]"
+      :added(token) => " [+{token.text}]"
+      :same(_) | :replaced(_, _, _) => panic("those need nobody")
+    }
+  }
+
+  text
+}
+
+test "numbers, names and tags are carried over, wherever the target has them" {
+  expect reuse("send 3 to @Ann", "@Ann 3 senden", "send 12 to @Bo") == "@Bo 12 senden"
+  expect reuse("<b> stop </b>", "<b> halt </b>", "<i> stop </i>") == "<i> halt </i>"
+}
+
+test "one replacement is never replaced by the next" {
+  expect reuse("from 1 to 2", "bis 2 von 1", "from 2 to 1") == "bis 1 von 2"
+  expect reuse("from 1 to 2", "von 1 bis 2", "from 2 to 3") == "von 2 bis 3"
+}
+
+test "a value is carried over beside other differences, which are marked" {
+  expect reuse("send 3 red boxes", "3 rote Kisten", "now send 4 big boxes")
+    == "4 rote Kisten [+now] [red: wording]"
+}
+
+test "a word is never replaced, even if the target has it too" {
+  expect reuse("the hotel", "das hotel", "the motel") == "das hotel [hotel: wording]"
+  expect reuse("the 3", "die 3", "the end") == "die 3 [3: wording]"
+}
+
+test "a value isn't replaced by one of another kind" {
+  expect reuse("room 3", "Raum 3", "room @Ann") == "Raum 3 [-3] [+Ann]"
+}
+
+test "a value that's repeated is left alone, and the others still change" {
+  expect reuse("5 of 5", "5 von 5", "5 of 7") == "5 von 5 [5: repeated_in_source]"
+  expect reuse("5 of 5", "alle 5", "5 of 7") == "alle 5 [5: repeated_in_source]"
+  expect reuse("5 for @Ann", "5 , ja 5 für @Ann", "7 for @Bo")
+    == "5 , ja 5 für @Bo [5: repeated_in_target]"
+}
+
+test "a value that the target spells another way is left alone" {
+  expect reuse("1,000 km", "1.000 km", "2,000 km") == "1.000 km [1,000: missing_from_target]"
+  expect reuse("ask @Ann", "frag Ann", "ask @Bo") == "frag Ann [Ann: missing_from_target]"
+}
+
+test "a word that's spelled like a name isn't its counterpart" {
+  expect reuse("ask @May", "im May @May fragen", "ask @Bo") == "im May @Bo fragen"
+}
+
+test "a value that could have become either of two is left alone" {
+  expect reuse("pay 5", "zahle 5", "pay 7 8") == "zahle 5 [5: unclear_pairing] [+8]"
+  expect reuse("pay 5 6", "zahle 5 6", "pay 7") == "zahle 5 6 [-5] [6: unclear_pairing]"
+}
+
+test "a removed value stays in the target, and an added one isn't put there" {
+  expect reuse("<b> stop </b>", "<b> halt </b>", "stop") == "<b> halt </b> [-<b>] [-</b>]"
+  expect reuse("stop", "halt", "stop 2") == "halt [+2]"
+}
+
+test "the repair agrees with the model" (earlier: Short, extra: Short, current: Short) {
+  source = built(earlier)
+  target = each(built(extra), source.reversed(), source.reversed() + built(extra))
+  marks = marks_for(source, target, built(current))
+  expect repaired(target, marks) == model.repaired(source, target, built(current))
+}
