@@ -1,0 +1,109 @@
+import ./samples { sentence, shorthand }
+
+fn pair(source: Str, target: Str) -> Pair {
+  Pair { source: sentence(source), target: sentence(target) }
+}
+
+fn between(before: Str, after: Str) -> Context {
+  Context { before: sentence(before), after: sentence(after) }
+}
+
+fn listed(suggestions: [Suggestion]) -> List<Text> {
+  suggestions.map(found => "{found.score} {shorthand(found.target)}")
+}
+
+fn shipping() -> Memory {
+  var memory = Memory.new()
+  memory.add(pair("send 3 red boxes", "3 rote Kisten senden"))
+  memory.add(pair("send 7 big boxes", "7 große Kisten senden"))
+  memory.add(pair("send 4 big boxes", "schick 4 große Kisten"))
+  memory.add(pair("close the door", "Tür zu"))
+  memory
+}
+
+test "the constructors mark their tokens" {
+  expect words(" ask\tthe ") + [name("Ann"), number("3"), tag("<b>"), word("now")]
+    == sentence("ask the @Ann 3 <b> now")
+}
+
+test "an empty memory suggests nothing" {
+  expect Memory.new().suggest(sentence("hello"), min_score: 0).is_empty()
+}
+
+test "an identical source comes before a changed value, and that before a changed word" {
+  found = shipping().suggest(sentence("send 7 big boxes"), min_score: 50)
+  expect listed(found)
+    == ["100 7 große Kisten senden", "93 schick 7 große Kisten", "68 7 rote Kisten senden"]
+  expect found.map(one => one.needs_human()) == [false, false, true]
+  expect found[1].pair == pair("send 4 big boxes", "schick 4 große Kisten")
+  expect found[1].marks[1] == :replaced(number("4"), number("7"), 1)
+  expect found[2].differences() == [:changed(word("red"), word("big"), :wording)]
+}
+
+fn count_found(min_score: Score, limit: Size) -> Int {
+  shipping().suggest(sentence("send 7 big boxes"), Context {}, min_score, limit).size
+}
+
+test count_found {
+  0, 9   => 4
+  0, 2   => 2
+  0, 0   => 0
+  68, 9  => 3
+  69, 9  => 2
+  100, 9 => 1
+}
+
+test "surroundings choose between identical sources, and then the latest wins" {
+  var memory = Memory.new()
+  memory.add(pair("open", "geöffnet"), between("the shop is", "until six"))
+  memory.add(pair("open", "öffnen"), between("new", "save"))
+  memory.add(pair("open", "offen"))
+  open = sentence("open")
+  expect listed(memory.suggest(open)) == ["100 offen", "100 öffnen", "100 geöffnet"]
+  expect listed(memory.suggest(open, between("the shop is", "save")))
+    == ["100 öffnen", "100 geöffnet", "100 offen"]
+  expect listed(memory.suggest(open, between("the shop is", "until six"), limit: 1))
+    == ["100 geöffnet"]
+}
+
+test "surroundings lift a close source, but not past an identical one" {
+  var memory = Memory.new()
+  start = "word ".repeat(50)
+  memory.add(pair("{start} 1", "identical"))
+  memory.add(pair("{start} 2", "in context"), between("a", "b"))
+  memory.add(pair("{start} 3", "elsewhere"))
+  expect listed(memory.suggest(sentence("{start} 1"), between("a", "b")))
+    == ["100 identical", "99 in context", "99 elsewhere"]
+}
+
+test "the bonus counts toward the least score" {
+  var memory = Memory.new()
+  memory.add(pair("send 3 red boxes", "3 rote Kisten"), between("a", "b"))
+  expect memory.suggest(sentence("send 4 big boxes")).is_empty()
+  expect listed(memory.suggest(sentence("send 4 big boxes"), between("a", "b")))
+    == ["72 4 rote Kisten"]
+}
+
+test "a pair that's added again is suggested once, and its contexts aren't mixed" {
+  var memory = Memory.new()
+  memory.add(pair("ok", "gut"), between("a", "b"))
+  memory.add(pair("ok", "gut"), between("c", "d"))
+  expect memory.size() == 1
+  expect memory.suggest(sentence("ok"), between("a", "b")).map(one => one.matching_sides) == [2]
+  expect memory.suggest(sentence("ok"), between("a", "d")).map(one => one.matching_sides) == [1]
+}
+
+test "using a pair elsewhere doesn't undo a correction that was made in one context" {
+  var memory = Memory.new()
+  memory.add(pair("open", "offen"), between("new", "save"))
+  memory.add(pair("open", "öffnen"), between("new", "save"))
+  memory.add(pair("open", "offen"), between("the door is", "wide"))
+  expect listed(memory.suggest(sentence("open"), between("new", "save"), limit: 1))
+    == ["100 öffnen"]
+}
+
+test "an empty sentence is a sentence like any other" {
+  var memory = shipping()
+  memory.add(pair("", "leer"))
+  expect listed(memory.suggest([])) == ["100 leer"]
+}
