@@ -62,3 +62,54 @@ pub fn repaired(source: [Token], target: [Token], sentence: [Token]) -> List<Tok
     token
   })
 }
+
+// One addition to a memory.
+pub data Row {
+  source: List<Token>,
+  target: List<Token>,
+  before: List<Token>? = none,
+  after: List<Token>? = none,
+}
+
+pub data Answer {
+  source: List<Token>,
+  old_target: List<Token>,
+  new_target: List<Token>,
+  score: Int,
+  sides: Int,
+}
+
+// Ranks every addition, and keeps the best one of each pair.
+pub fn ranked(
+  rows: [Row],
+  sentence: [Token],
+  before: List<Token>?,
+  after: List<Token>?,
+) -> List<Answer> {
+  var answers = rows.reversed().map(row => {
+    sides = Int(before is not none and row.before == before)
+      + Int(after is not none and row.after == after)
+    cost = cheapest_scripts(row.source, sentence)[0].cost
+    whole = 4 * max(row.source.size, sentence.size)
+    score = if row.source == sentence {
+      100
+    } else {
+      min(99, 100 * (whole - cost) / whole + 2 * sides)
+    }
+
+    new_target = repaired(row.source, row.target, sentence)
+    (cost, Answer { source: row.source, old_target: row.target, new_target, score, sides })
+  })
+
+  answers.sort_by(((cost, answer)) => (-answer.score, cost, -answer.sides))
+  var kept = List<Answer>()
+  for (_, answer) in answers {
+    if not kept.any(
+      other => other.source == answer.source and other.old_target == answer.old_target
+    ) {
+      kept.push(answer)
+    }
+  }
+
+  kept
+}

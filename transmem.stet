@@ -65,6 +65,14 @@ pub fn Memory.add(edit self, pair: Pair, context: Context = Context {}) {
   @additions += 1
 }
 
+// Forgets a pair and all its contexts, as for a mistranslation. Returns whether it was there.
+pub fn Memory.remove(edit self, pair: Pair) -> Bool {
+  claim result == (old self).has(pair)
+  claim every other: Pair { @has(other) == (other != pair and (old self).has(other)) }
+
+  @pairs.swap_remove(pair) is not none
+}
+
 // Returns the best pairs that score at least min_score, best first, and at most `limit` of them.
 pub fn Memory.suggest(
   self,

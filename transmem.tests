@@ -1,4 +1,5 @@
-import ./samples { sentence, shorthand }
+import ./model
+import ./samples { Piece, built, sentence, shorthand }
 
 fn pair(source: Str, target: Str) -> Pair {
   Pair { source: sentence(source), target: sentence(target) }
@@ -106,4 +107,84 @@ test "an empty sentence is a sentence like any other" {
   var memory = shipping()
   memory.add(pair("", "leer"))
   expect listed(memory.suggest([])) == ["100 leer"]
+}
+
+test "a removed pair isn't suggested, and comes back without its contexts" {
+  var memory = Memory.new()
+  memory.add(pair("ok", "gut"), between("a", "b"))
+  expect not memory.remove(pair("ok", "schlecht"))
+  expect memory.remove(pair("ok", "gut"))
+  expect memory.suggest(sentence("ok")).is_empty()
+  memory.add(pair("ok", "gut"))
+  expect memory.suggest(sentence("ok"), between("a", "b"))[0].matching_sides == 0
+}
+
+type Tiny = List<Piece> where it.size <= 3
+type Side = unknown | edge | hello
+
+fn context_of(sides: (Side, Side)) -> Context {
+  Context { before: neighbor(sides.0), after: neighbor(sides.1) }
+}
+
+table neighbor(side: Side) -> List<Token>? {
+  :unknown => none
+  :edge    => List<Token>()
+  :hello   => words("hello")
+}
+
+// A step's number picks one of the earlier additions.
+type Step = add(Tiny, (Side, Side)) | retranslate(u8, Tiny) | repeat(u8, (Side, Side)) | remove(u8)
+type Steps = List<Step> where it.size <= 16
+
+// Takes the steps in both a memory and a plain list.
+fn after_steps(steps: [Step]) -> (Memory, List<model.Row>) {
+  var memory = Memory.new(), rows = List<model.Row>()
+  for step in steps {
+    var row = model.Row { source: words("red box"), target: words("Kiste") }
+    if step is :retranslate(pick, _) | :repeat(pick, _) | :remove(pick) and not rows.is_empty() {
+      row = rows[Int(pick) % rows.size]
+    }
+
+    if step is :add(source, _) {
+      (row.source, row.target) = (built(source), built(source).reversed())
+    }
+
+    if step is :retranslate(_, target) { row.target = built(target) }
+    if step is :add(_, sides) | :repeat(_, sides) {
+      (row.before, row.after) = (neighbor(sides.0), neighbor(sides.1))
+    }
+
+    stored = Pair { source: row.source, target: row.target }
+    if step is :remove(_) {
+      _ = memory.remove(stored)
+      rows.retain(other => other.source != row.source or other.target != row.target)
+    } else {
+      memory.add(stored, Context { before: row.before, after: row.after })
+      rows.push(row)
+    }
+  }
+
+  (memory, rows)
+}
+
+test "suggestions agree with the model" (steps: Steps, asked: Tiny, sides: (Side, Side)) {
+  (memory, rows) = after_steps(steps)
+  context = context_of(sides)
+  for current in [built(asked)] + rows.last_items(2).map(row => row.source) {
+    ranked = model.ranked(rows, current, context.before, context.after)
+    for (min_score, limit) in [(0, 99), (0, 2), (52, 99), (70, 5), (100, 1)] {
+      found = memory.suggest(current, context, min_score, limit)
+      expect found.map(as_answer) == ranked.filter(one => one.score >= min_score).first_items(limit)
+    }
+  }
+}
+
+fn as_answer(found: Suggestion) -> model.Answer {
+  model.Answer {
+    source: found.pair.source,
+    old_target: found.pair.target,
+    new_target: found.target,
+    score: found.score,
+    sides: found.matching_sides,
+  }
 }
