@@ -4,6 +4,8 @@
 
 pub module
 
+import bytes { Bytes }
+import json { Json }
 import ./ranking { Fit }
 import ./repair
 import ./tokens
@@ -71,6 +73,35 @@ pub fn Memory.remove(edit self, pair: Pair) -> Bool {
   claim every other: Pair { @has(other) == (other != pair and (old self).has(other)) }
 
   @pairs.swap_remove(pair) is not none
+}
+
+pub data Entry { pair: Pair, context: Context = Context {} }
+
+// Returns each pair with each of its contexts, oldest first. Adding them in that order to a new
+// memory makes one that gives the same suggestions.
+pub fn Memory.entries(self) -> List<Entry> {
+  var dated = List<(Int, Entry)>()
+  for pair, history in @pairs {
+    for context, added_at in history.added_at { dated.push((added_at, Entry { pair, context })) }
+  }
+
+  dated.sort_by_int(((added_at, _)) => added_at)
+  var entries = List<Entry>()
+  for (_, entry) in take dated { entries.push(entry) }
+  entries
+}
+
+// A memory is saved as its entries, so its layout in memory can change without breaking a file.
+pub Memory is Json, Bytes
+
+pub Memory is StandIn {
+  fn stand_in(self) -> List<Entry> { @entries() }
+
+  fn from_stand_in(take entries: List<Entry>) -> Memory? {
+    var memory = Memory.new()
+    for entry in take entries { memory.add(entry.pair, entry.context) }
+    memory
+  }
 }
 
 // Returns the best pairs that score at least min_score, best first, and at most `limit` of them.

@@ -188,3 +188,30 @@ fn as_answer(found: Suggestion) -> model.Answer {
     sides: found.matching_sides,
   }
 }
+
+test "a memory that's saved and read back gives the same suggestions" (
+  steps: Steps,
+  asked: Tiny,
+  sides: (Side, Side),
+) {
+  (memory, _) = after_steps(steps)
+  restored = try each(
+    bytes.try_decode<Memory>(bytes.encode(memory)),
+    json.try_decode<Memory>(json.encode(memory)),
+  )
+
+  expect restored.entries() == memory.entries()
+  expect restored.suggest(built(asked), context_of(sides), 0, 99)
+    == memory.suggest(built(asked), context_of(sides), 0, 99)
+}
+
+const saved_json =
+  `[{"pair":{"source":[{"kind":"name","text":"Ann"}],"target":[]},"context":{"before":[]}}]`
+
+test "the JSON is a list of entries" {
+  var memory = Memory.new()
+  memory.add(pair("@Ann", ""), Context { before: List<Token>() })
+  expect json.encode(memory) == saved_json
+  expect json.decode<Memory>(saved_json).entries() == memory.entries()
+  expect json.try_decode<Memory>(saved_json.replace("name", "date")) is none
+}
