@@ -6,7 +6,7 @@ import ./tokens { Token }
 pub const word_cost = 4
 
 // The cost of adding or removing a value, which a person has to do but needn't translate.
-const value_gap_cost = 2
+pub const value_gap_cost = 2
 
 // The cost of changing a value to another of its kind, which can often be carried over.
 const value_change_cost = 1

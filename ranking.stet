@@ -1,6 +1,7 @@
 // Scores a stored source against a new sentence, and says which of two matches is better.
 
 import ./edits { word_cost }
+import ./sketch { Sketch }
 import ./tokens { Token }
 
 // A percentage. Only an identical source scores 100.
@@ -37,9 +38,14 @@ pub fn fit(earlier: [Token], current: [Token], matching_sides: Sides) -> Fit {
   Fit { score, edit_cost, matching_sides }
 }
 
+// A score that `fit` can't exceed for these two sentences, whatever their surroundings.
+pub fn best_possible_score(earlier: Sketch, current: Sketch) -> Score {
+  score_for(earlier.least_distance(current), max(earlier.size, current.size), 2)
+}
+
 // The share of the longer sentence that needs no edits, rounded down, plus the bonus.
 fn score_for(edit_cost: Int, longer_size: Size, matching_sides: Sides) -> Score {
-  proved require 0 <= edit_cost <= word_cost * longer_size
+  require 0 <= edit_cost <= word_cost * longer_size
   claim (result == 100) == (edit_cost == 0)
 
   if edit_cost == 0 { return perfect_score }

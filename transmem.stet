@@ -8,6 +8,7 @@ import bytes { Bytes }
 import json { Json }
 import ./ranking { Fit }
 import ./repair
+import ./sketch { Sketch }
 import ./tokens
 
 pub type Kind = tokens.Kind
@@ -45,11 +46,14 @@ pub fn Suggestion.needs_human(self) -> Bool {
   @marks.any(mark => mark.needs_human())
 }
 
-// The contexts that a pair was added with, and for each, how many additions came before its latest.
-type History { added_at: Map<Context, Int> }
+// What's kept beside a pair.
+type Details {
+  source_sketch: Sketch,
+  added_at: Map<Context, Int>,  // For each context, how many additions came before its latest.
+}
 
 // Holds the pairs for one source language and one target language.
-pub type Memory { pairs: Map<Pair, History>, additions: Int }
+pub type Memory { pairs: Map<Pair, Details>, additions: Int }
 
 pub fn Memory.new() -> Memory { Memory { pairs: Map(), additions: 0 } }
 
@@ -62,8 +66,12 @@ pub fn Memory.has(self, pair: Pair) -> Bool { @pairs.has(pair) }
 pub fn Memory.add(edit self, pair: Pair, context: Context = Context {}) {
   claim every other: Pair { @has(other) == (other == pair or (old self).has(other)) }
 
-  edit history = @pairs.get_or_insert_by(pair, () => History { added_at: Map() })
-  history.added_at[context] = @additions
+  edit details = @pairs.get_or_insert_by(pair, () => Details {
+    source_sketch: Sketch(pair.source),
+    added_at: Map(),
+  })
+
+  details.added_at[context] = @additions
   @additions += 1
 }
 
@@ -81,8 +89,8 @@ pub data Entry { pair: Pair, context: Context = Context {} }
 // memory makes one that gives the same suggestions.
 pub fn Memory.entries(self) -> List<Entry> {
   var dated = List<(Int, Entry)>()
-  for pair, history in @pairs {
-    for context, added_at in history.added_at { dated.push((added_at, Entry { pair, context })) }
+  for pair, details in @pairs {
+    for context, added_at in details.added_at { dated.push((added_at, Entry { pair, context })) }
   }
 
   dated.sort_by_int(((added_at, _)) => added_at)
@@ -141,9 +149,12 @@ fn Memory.candidates(
       and (candidate.fit.score < 100 or candidate.fit.edit_cost == 0)
   }
 
+  sentence_sketch = Sketch(sentence)
   var candidates = List<Candidate>()
   for position in 0..@pairs.size {
-    (sides, added_at) = @pairs.value_at(position).closest_to(context)
+    details = @pairs.value_at(position)
+    if ranking.best_possible_score(details.source_sketch, sentence_sketch) < min_score { continue }
+    (sides, added_at) = details.closest_to(context)
     fit = ranking.fit(@pairs.key_at(position).source, sentence, sides)
     if fit.score >= min_score { candidates.push(Candidate { position, fit, added_at }) }
   }
@@ -153,7 +164,7 @@ fn Memory.candidates(
 
 // The most sides that one of the pair's contexts matches, and the latest time that such a one was
 // added.
-fn History.closest_to(self, context: Context) -> (Sides, Int) {
+fn Details.closest_to(self, context: Context) -> (Sides, Int) {
   var best: (Sides, Int) = (0, 0)
   for stored, added_at in @added_at {
     found = (stored.matching_sides(context), added_at)

@@ -1,0 +1,34 @@
+import random
+import ./samples { Piece, built, sentence }
+
+fn bound(a: Str, b: Str) -> Int { Sketch(sentence(a)).least_distance(Sketch(sentence(b))) }
+
+test bound {
+  "open the box", "open the box"  => 0
+  "open the box", "box the open"  => 0
+  "open 2 boxes", "open 3 boxes"  => 0
+  "open the box", "shut the door" => 8
+  "open the box", "open"          => 8
+  "stop", "<b> stop </b>"         => 4
+}
+
+test "the bound is never above the distance" (a: List<Piece>, b: List<Piece>) {
+  expect Sketch(built(a)).least_distance(Sketch(built(b))) <= edits.distance(built(a), built(b))
+}
+
+test "nor is it for long sentences, whose hashes collide, after a few edits" (seed: u64) {
+  var rng = random.new(seed)
+  earlier = List.filled_by(1 + rng.below(80), _ => random_token(edit rng))
+  var current = copy earlier
+  for _ in 0..rng.below(6) {
+    at = rng.below(current.size + 1)
+    if at < current.size and rng.below(3) > 0 { _ = current.remove(at) }
+    if rng.below(3) > 0 { current.insert(at, random_token(edit rng)) }
+  }
+
+  expect Sketch(earlier).least_distance(Sketch(current)) <= edits.distance(earlier, current)
+}
+
+fn random_token(edit rng: random.Rng) -> Token {
+  Token { kind: if rng.below(4) == 0 { :number } else { :word }, text: "{rng.below(1000)}" }
+}
