@@ -61,7 +61,6 @@ fn partners_when_adding_first(
 
   var partners = List<Size?>(), j: Size = 0
   while partners.size < earlier.size {
-    invariant partners.size <= earlier.size and j <= current.size
     decreases earlier.size - partners.size + current.size - j
 
     match next_move(costs, earlier, current, partners.size, j, :adding) {

@@ -27,11 +27,7 @@ pub fn distance(earlier: [Token], current: [Token]) -> Int {
   claim result == least_cost(earlier, current, 0, 0)
 
   var row = last_row(earlier, current)
-  for i in reverse 0..earlier.size {
-    invariant is_row(row, earlier, current, i)
-
-    move_up(edit row, earlier, current, i)
-  }
+  for i in reverse 0..earlier.size { move_up(edit row, earlier, current, i) }
 
   row[0]
 }
@@ -43,9 +39,6 @@ pub fn cost_table(earlier: [Token], current: [Token]) -> List<List<Int>> {
   var rows = List.filled(earlier.size + 1, List<Int>()), row = last_row(earlier, current)
   rows[earlier.size] = row
   for i in reverse 0..earlier.size {
-    invariant is_row(row, earlier, current, i)
-    invariant every k in i..=earlier.size { is_row(rows[k], earlier, current, k) }
-
     move_up(edit row, earlier, current, i)
     rows[i] = row
   }
@@ -59,13 +52,7 @@ fn last_row(earlier: [Token], current: [Token]) -> List<Int> {
   claim is_row(result, earlier, current, earlier.size)
 
   var row = List.filled(current.size + 1, 0)
-  for j in reverse 0..current.size {
-    invariant every k in j..=current.size {
-      row[k] == least_cost(earlier, current, earlier.size, k)
-    }
-
-    row[j] = row[j + 1] + gap_cost(current[j])
-  }
+  for j in reverse 0..current.size { row[j] = row[j + 1] + gap_cost(current[j]) }
 
   row
 }
@@ -80,7 +67,11 @@ fn move_up(edit row: List<Int>, earlier: [Token], current: [Token], i: Size) {
   row[current.size] += gap_cost(token)
   for j in reverse 0..current.size {
     invariant diagonal == least_cost(earlier, current, i + 1, j)
+
+    // The left of the list still holds the row below.
     invariant every k in 0..j { row[k] == least_cost(earlier, current, i + 1, k) }
+
+    // The rest already holds the new row.
     invariant every k in j..=current.size { row[k] == least_cost(earlier, current, i, k) }
 
     removing = row[j] + gap_cost(token)

@@ -91,9 +91,7 @@ pub fn repaired(target: [Token], marks: [Mark]) -> List<Token> {
   claim is_repair(result, target, marks)
 
   var tokens = copy target
-  for done, mark in marks {
-    invariant is_repair(tokens, target, marks[..done])
-
+  for mark in marks {
     if mark is :replaced(_, current, target_at) { tokens[target_at] = current }
   }
 
