@@ -17,7 +17,7 @@
 - Tokens are compared byte for byte. Case, punctuation and Unicode forms all count, and the word "May" isn't the name "May".
 - A token that moved is counted as edits, and isn't recognized as a move.
 - A removed value stays in the target, and an added one isn't put there. Both are marked.
-- Each tag is replaced by itself. If an opening tag is replaced and its closing tag is ambiguous, they don't match until a person deals with the mark.
+- Opening and closing tags are replaced separately. If an opening tag is replaced and its closing tag is ambiguous, they don't match until a person deals with the mark.
 - A pair with several contexts is judged by the one that matches best. Sides from different contexts aren't combined.
 - The bonus counts toward `min_score`.
 - Empty sources, targets and sentences are accepted, and two empty sentences are identical.
