@@ -1,5 +1,6 @@
 // A slow, plain version of the rules in README.md, which calls nothing of the package's.
 
+import ./samples { Short, built }
 import ./tokens { Token }
 
 // One way of editing a sentence into another, with the positions of the tokens that it pairs.
@@ -7,7 +8,10 @@ pub data Script { cost: Int, pairings: List<(Int, Int)> }
 
 // Tries every way, and keeps all that tie for the least cost.
 pub fn cheapest_scripts(a: [Token], b: [Token]) -> List<Script> {
-  scripts = scripts_from(a, b, 0, 0)
+  cheapest(scripts_from(a, b, 0, 0))
+}
+
+fn cheapest(scripts: [Script]) -> List<Script> {
   least = scripts.map(script => script.cost).min()
   scripts.filter(script => script.cost == least)
 }
@@ -44,13 +48,44 @@ fn change(a: Token, b: Token) -> Int {
 
 // The pairings that every cheapest script has.
 pub fn certain_pairings(a: [Token], b: [Token]) -> List<(Int, Int)> {
-  scripts = cheapest_scripts(a, b)
+  shared_pairings(cheapest_scripts(a, b))
+}
+
+fn shared_pairings(scripts: [Script]) -> List<(Int, Int)> {
   scripts[0].pairings.filter(pairing => scripts.all(script => script.pairings.has(pairing)))
+}
+
+// The least cost and the certain pairings, for sentences too long to try every script. It works
+// back from their ends, and at each point keeps the pairings that all the ties share.
+pub fn consensus(a: [Token], b: [Token]) -> Script {
+  var known = Map<(Int, Int), Script>()
+  for i in reverse 0..=a.size {
+    for j in reverse 0..=b.size {
+      var ways = List<Script>()
+      if i == a.size and j == b.size { ways.push(Script { cost: 0, pairings: [] }) }
+      if i < a.size { ways += extended([known[(i + 1, j)]], gap(a[i]), []) }
+      if j < b.size { ways += extended([known[(i, j + 1)]], gap(b[j]), []) }
+      if i < a.size and j < b.size {
+        ways += extended([known[(i + 1, j + 1)]], change(a[i], b[j]), [(i, j)])
+      }
+
+      ties = cheapest(ways)
+      known[(i, j)] = Script { cost: ties[0].cost, pairings: shared_pairings(ties) }
+    }
+  }
+
+  known[(0, 0)]
+}
+
+test "the consensus is what trying every script finds" (earlier: Short, current: Short) {
+  (a, b) = (built(earlier), built(current))
+  expect consensus(a, b).cost == cheapest_scripts(a, b)[0].cost
+  expect consensus(a, b).pairings == certain_pairings(a, b)
 }
 
 // Decides for each token of the target by itself whether it's replaced.
 pub fn repaired(source: [Token], target: [Token], sentence: [Token]) -> List<Token> {
-  pairings = certain_pairings(source, sentence)
+  pairings = consensus(source, sentence).pairings
   target.map(token => {
     is_alone =
       source.count(other => other == token) == 1 and target.count(other => other == token) == 1
@@ -89,7 +124,7 @@ pub fn ranked(
   var answers = rows.reversed().map(row => {
     sides = Int(before is not none and row.before == before)
       + Int(after is not none and row.after == after)
-    cost = cheapest_scripts(row.source, sentence)[0].cost
+    cost = consensus(row.source, sentence).cost
     whole = 4 * max(row.source.size, sentence.size)
     score = if row.source == sentence {
       100

@@ -1,5 +1,6 @@
+import random { Rng }
 import ./model
-import ./samples { Piece, built, sentence, shorthand }
+import ./samples { Piece, built, edited, random_sentence, sentence, shorthand }
 
 fn pair(source: Str, target: Str) -> Pair {
   Pair { source: sentence(source), target: sentence(target) }
@@ -176,6 +177,44 @@ test "suggestions agree with the model" (steps: Steps, asked: Tiny, sides: (Side
       found = memory.suggest(current, context, min_score, limit)
       expect found.map(as_answer) == ranked.filter(one => one.score >= min_score).first_items(limit)
     }
+  }
+}
+
+fn random_context(edit rng: Rng) -> Context {
+  before = Side.all[rng.below(Side.all.size)]
+  context_of((before, Side.all[rng.below(Side.all.size)]))
+}
+
+test "they agree for long sentences too, at each score that decides a match" (seed: u64) {
+  var rng = random.new(seed), memory = Memory.new(), rows = List<model.Row>()
+  current = random_sentence(edit rng, 30)
+  for _ in 0..6 {
+    source = edited(edit rng, current)
+    target = edited(edit rng, source.reversed())
+    stored = random_context(edit rng)
+    memory.add(Pair { source, target }, stored)
+    rows.push(model.Row { source, target, before: stored.before, after: stored.after })
+  }
+
+  context = random_context(edit rng)
+  ranked = model.ranked(rows, current, context.before, context.after)
+  for answer in ranked {
+    for min_score in [answer.score, min(answer.score + 1, 100)] {
+      expect memory.suggest(current, context, min_score, 99).map(as_answer)
+        == ranked.filter(one => one.score >= min_score)
+    }
+  }
+}
+
+test "each of a thousand sources is still found after others are removed" {
+  var memory = Memory.new()
+  pairs = List.filled_by(1500, n => pair("open box{n} in room {n % 7}", "Kiste{n}"))
+  for stored in pairs { memory.add(stored) }
+  for n in 0..pairs.size by 3 { expect memory.remove(pairs[n]) }
+  expect memory.size() == 1000
+  for n, stored in pairs {
+    expected: List<Pair> = if n % 3 == 0 { [] } else { [stored] }
+    expect memory.suggest(stored.source, min_score: 90).map(one => one.pair) == expected
   }
 }
 
