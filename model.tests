@@ -1,5 +1,6 @@
 // A slow, plain version of the rules in README.md, which calls nothing of the package's.
 
+import ./repair { Mark, Reason }
 import ./samples { Short, built }
 import ./tokens { Token }
 
@@ -96,6 +97,62 @@ pub fn repaired(source: [Token], target: [Token], sentence: [Token]) -> List<Tok
 
     token
   })
+}
+
+// The marks that go with a script's pairings. The rules don't say which of the cheapest scripts is
+// shown, so the caller chooses. Between two pairings, what's removed comes before what's added.
+pub fn marks(
+  source: [Token],
+  target: [Token],
+  sentence: [Token],
+  pairings: [(Int, Int)],
+) -> List<Mark> {
+  certain = consensus(source, sentence).pairings
+  var made = List<Mark>(), next = (0, 0)
+  for (i, j) in pairings + [(source.size, sentence.size)] {
+    for token in source[next.0..i] { made.push(:removed(token)) }
+    for token in sentence[next.1..j] { made.push(:added(token)) }
+    if i < source.size {
+      made.push(pairing_mark(source[i], sentence[j], certain.has((i, j)), source, target))
+    }
+
+    next = (i + 1, j + 1)
+  }
+
+  made
+}
+
+fn pairing_mark(a: Token, b: Token, is_certain: Bool, source: [Token], target: [Token]) -> Mark {
+  if a == b { return :same(a) }
+  in_target = target.count(token => token == a)
+  doubts = Reason.all.filter(reason => match reason {
+    :wording => a.kind == :word or a.kind != b.kind
+    :unclear_pairing => not is_certain
+    :repeated_in_source => source.count(token => token == a) > 1
+    :missing_from_target => in_target == 0
+    :repeated_in_target => in_target > 1
+  })
+
+  if doubts.first() is some(reason) { return :changed(a, b, reason) }
+  :replaced(a, b, target.find(a) else panic("it isn't missing from the target"))
+}
+
+// The script that some marks spell out.
+pub fn script_of(shown: [Mark]) -> Script {
+  var script = Script { cost: 0, pairings: [] }, i = 0, j = 0
+  for mark in shown {
+    script.cost += match mark {
+      :same(_) => 0
+      :replaced(a, b, _) | :changed(a, b, _) => change(a, b)
+      :removed(token) | :added(token) => gap(token)
+    }
+
+    if mark is not :removed(_) | :added(_) { script.pairings.push((i, j)) }
+    if mark is not :added(_) { i += 1 }
+    if mark is not :removed(_) { j += 1 }
+  }
+
+  script
 }
 
 // One addition to a memory.

@@ -1,5 +1,6 @@
+import random
 import ./model
-import ./samples { Short, built, sentence, shorthand }
+import ./samples { Short, built, edited, random_sentence, sentence, shorthand }
 
 // Returns the repaired target, and then each difference that's left for a person.
 fn reuse(source: Str, target: Str, current: Str) -> Text {
@@ -67,9 +68,30 @@ test "a removed value stays in the target, and an added one isn't put there" {
   expect reuse("stop", "halt", "stop 2") == "halt [+2]"
 }
 
+test "if several reasons apply, the first is given" {
+  expect reuse("go go", "los", "go stop") == "los [go: wording]"
+  expect reuse("5 or 5", "fünf", "5 or 7 8") == "fünf [5: unclear_pairing] [+8]"
+  expect reuse("5 or 5", "fünf", "5 or 7") == "fünf [5: repeated_in_source]"
+}
+
+fn check_against_model(source: [Token], target: [Token], current: [Token]) {
+  marks = marks_for(source, target, current)
+  script = model.script_of(marks)
+  expect script.cost == model.consensus(source, current).cost
+  expect marks == model.marks(source, target, current, script.pairings)
+  expect repaired(target, marks) == model.repaired(source, target, current)
+}
+
 test "the repair agrees with the model" (earlier: Short, extra: Short, current: Short) {
   source = built(earlier)
   target = each(built(extra), source.reversed(), source.reversed() + built(extra))
-  marks = marks_for(source, target, built(current))
-  expect repaired(target, marks) == model.repaired(source, target, built(current))
+  check_against_model(source, target, built(current))
+}
+
+test "it agrees for long sentences, whether they're close or not" (seed: u64) {
+  var rng = random.new(seed)
+  source = random_sentence(edit rng, 30)
+  target = edited(edit rng, source.reversed())
+  check_against_model(source, target, edited(edit rng, source))
+  check_against_model(source, target, random_sentence(edit rng, 30))
 }

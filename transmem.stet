@@ -38,7 +38,11 @@ pub data Suggestion {
 }
 
 // The marks for what wasn't carried over. If there are none, the target accounts for every change.
-pub fn Suggestion.differences(self) -> List<Mark> { @marks.filter(mark => mark.needs_human()) }
+pub fn Suggestion.differences(self) -> List<Mark> {
+  claim result == @marks.filter(mark => not (mark is :same(_) | :replaced(_, _, _)))
+
+  @marks.filter(mark => mark.needs_human())
+}
 
 pub fn Suggestion.needs_human(self) -> Bool {
   claim result == any mark in @marks { not (mark is :same(_) | :replaced(_, _, _)) }

@@ -42,6 +42,17 @@ test "an identical source comes before a changed value, and that before a change
   expect found[2].differences() == [:changed(word("red"), word("big"), :wording)]
 }
 
+test "each kind of difference needs a person, and a replacement doesn't" {
+  var memory = Memory.new()
+  memory.add(pair("please send 3 red boxes", "bitte 3 rote Kisten senden"))
+  found = memory.suggest(sentence("send 4 big boxes today"), min_score: 0)[0]
+  expect found.differences() == [
+    :removed(word("please")),
+    :changed(word("red"), word("big"), :wording),
+    :added(word("today")),
+  ]
+}
+
 fn count_found(min_score: Score, limit: Size) -> Int {
   shipping().suggest(sentence("send 7 big boxes"), Context {}, min_score, limit).size
 }
