@@ -45,7 +45,7 @@ pub fn best_possible_score(earlier: Sketch, current: Sketch) -> Score {
 
 // The share of the longer sentence that needs no edits, rounded down, plus the bonus.
 fn score_for(edit_cost: Int, longer_size: Size, matching_sides: Sides) -> Score {
-  require 0 <= edit_cost <= word_cost * longer_size
+  proved require 0 <= edit_cost <= word_cost * longer_size
   claim (result == 100) == (edit_cost == 0)
 
   if edit_cost == 0 { return perfect_score }

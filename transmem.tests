@@ -1,3 +1,4 @@
+import codec
 import random { Rng }
 import ./model
 import ./samples { Piece, built, edited, random_sentence, sentence, shorthand }
@@ -264,4 +265,16 @@ test "the JSON is a list of entries" {
   expect json.encode(memory) == saved_json
   expect json.decode<Memory>(saved_json).entries() == memory.entries()
   expect json.try_decode<Memory>(saved_json.replace("name", "date")) is none
+}
+
+// The first version of the package wrote this.
+const saved_hex = "a102f526fb9c82173228baa202503bd8f3c065834361736bc0df3043"
+  + "416e6ea202503bd8f3c064bc433c623ec0766b413382a7667bc7e060"
+
+test "bytes that were saved earlier are still read, and written the same way" {
+  var memory = Memory.new()
+  memory.add(pair("ask @Ann", "<b> 3"), Context { before: List<Token>() })
+  expect codec.hex(bytes.encode(memory)) == saved_hex
+  restored = try bytes.try_decode<Memory>(try codec.from_hex(saved_hex))
+  expect restored.entries() == memory.entries()
 }
