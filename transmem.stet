@@ -6,6 +6,7 @@ pub module
 
 import bytes { Bytes }
 import json { Json }
+import ./edits
 import ./ranking { Fit }
 import ./repair
 import ./sketch { Sketch }
@@ -58,17 +59,40 @@ type Details {
 
 // Holds the pairs for one source language and one target language.
 pub type Memory { pairs: Map<Pair, Details>, additions: Int }
+  claim every pair, details in @pairs { details.source_sketch.sentence == pair.source }
+  claim every _, details in @pairs { details.added_at.size > 0 }
+  // So the next addition is later than all that are stored.
+  claim @additions >= 0 and every _, details in @pairs {
+    every _, added_at in details.added_at { 0 <= added_at < @additions }
+  }
 
-pub fn Memory.new() -> Memory { Memory { pairs: Map(), additions: 0 } }
+pub fn Memory.new() -> Memory {
+  claim every pair: Pair { not result.has(pair) }
+
+  Memory { pairs: Map(), additions: 0 }
+}
 
 // The number of different pairs.
 pub fn Memory.size(self) -> Size { @pairs.size }
 
 pub fn Memory.has(self, pair: Pair) -> Bool { @pairs.has(pair) }
 
+// When the pair was last added with this context, or none if they aren't stored together.
+spec fn Memory.added_at(self, pair: Pair, context: Context) -> Int? {
+  if @pairs.get(pair) is some(details) { details.added_at.get(context) } else { none }
+}
+
 // Stores a pair. One that's already there isn't stored twice, but it gains this context.
 pub fn Memory.add(edit self, pair: Pair, context: Context = Context {}) {
   claim every other: Pair { @has(other) == (other == pair or (old self).has(other)) }
+
+  // The context is kept as the latest addition, and no other is gained, lost or redated.
+  claim @added_at(pair, context) == old @additions
+  claim every other: Entry {
+    if other.pair != pair or other.context != context {
+      @added_at(other.pair, other.context) == (old self).added_at(other.pair, other.context)
+    }
+  }
 
   edit details = @pairs.get_or_insert_by(pair, () => Details {
     source_sketch: Sketch(pair.source),
@@ -83,6 +107,13 @@ pub fn Memory.add(edit self, pair: Pair, context: Context = Context {}) {
 pub fn Memory.remove(edit self, pair: Pair) -> Bool {
   claim result == (old self).has(pair)
   claim every other: Pair { @has(other) == (other != pair and (old self).has(other)) }
+
+  // The other pairs keep their contexts.
+  claim every other: Entry {
+    if other.pair != pair {
+      @added_at(other.pair, other.context) == (old self).added_at(other.pair, other.context)
+    }
+  }
 
   @pairs.swap_remove(pair) is not none
 }
@@ -127,6 +158,10 @@ pub fn Memory.suggest(
   claim result.size <= limit
   claim every found in result { @has(found.pair) and found.score >= min_score }
   claim every found in result { is_faithful(found, sentence) }
+  claim every found in result {
+    @pairs.get(found.pair) is some(details) and found.matching_sides == details.most_sides(context)
+  }
+
   claim every j in 0..result.size {
     every i in 0..j { may_precede(result[i], result[j]) }
   }
@@ -146,12 +181,8 @@ fn Memory.candidates(
   context: Context,
   min_score: Score,
 ) -> List<Candidate> {
-  claim every candidate in result {
-    candidate.position < @pairs.size
-      and candidate.fit.score >= min_score
-      and (candidate.fit.score == 100) == (@pairs.key_at(candidate.position).source == sentence)
-      and (candidate.fit.score < 100 or candidate.fit.edit_cost == 0)
-  }
+  claim every candidate in result { @is_measured(candidate, sentence, context) }
+  claim every candidate in result { candidate.fit.score >= min_score }
 
   sentence_sketch = Sketch(sentence)
   var candidates = List<Candidate>()
@@ -169,6 +200,8 @@ fn Memory.candidates(
 // The most sides that one of the pair's contexts matches, and the latest time that such a one was
 // added.
 fn Details.closest_to(self, context: Context) -> (Sides, Int) {
+  claim result.0 == @most_sides(context)
+
   var best: (Sides, Int) = (0, 0)
   for stored, added_at in @added_at {
     found = (stored.matching_sides(context), added_at)
@@ -179,7 +212,7 @@ fn Details.closest_to(self, context: Context) -> (Sides, Int) {
 }
 
 fn suggestion(pair: Pair, fit: Fit, sentence: [Token]) -> Suggestion {
-  proved require (fit.score == 100) == (pair.source == sentence)
+  proved require fit.score == ranking.stated_score(pair.source, sentence, fit.matching_sides)
   claim is_faithful(result, sentence)
   claim result.pair == pair
   claim result.score == fit.score and result.matching_sides == fit.matching_sides
@@ -191,6 +224,7 @@ fn suggestion(pair: Pair, fit: Fit, sentence: [Token]) -> Suggestion {
 
 spec fn is_faithful(found: Suggestion, sentence: [Token]) -> Bool {
   (found.score == 100) == (found.pair.source == sentence)
+    and found.score == ranking.stated_score(found.pair.source, sentence, found.matching_sides)
     and repair.covers(found.marks, found.pair.source, sentence)
     and (every mark in found.marks { repair.is_safe(mark, found.pair.source, found.pair.target) })
     and repair.is_repair(found.target, found.pair.target, found.marks)
@@ -199,4 +233,24 @@ spec fn is_faithful(found: Suggestion, sentence: [Token]) -> Bool {
 spec fn may_precede(first: Suggestion, second: Suggestion) -> Bool {
   first.score >= second.score
     and (second.score < 100 or first.matching_sides >= second.matching_sides)
+}
+
+// The most sides that any one of the pair's contexts has in common with the one that's asked with.
+spec fn Details.most_sides(self, asked: Context) -> Int {
+  if any stored, _ in @added_at { ranking.stated_sides(stored, asked) == 2 } { return 2 }
+  Int(any stored, _ in @added_at { ranking.stated_sides(stored, asked) == 1 })
+}
+
+spec fn Memory.is_measured(
+  self,
+  candidate: Candidate,
+  sentence: [Token],
+  context: Context,
+) -> Bool {
+  if candidate.position >= @pairs.size { return false }
+  source = @pairs.key_at(candidate.position).source
+  details = @pairs.value_at(candidate.position)
+  candidate.fit.matching_sides == details.most_sides(context)
+    and candidate.fit.edit_cost == edits.least_cost(source, sentence, 0, 0)
+    and candidate.fit.score == ranking.stated_score(source, sentence, candidate.fit.matching_sides)
 }
