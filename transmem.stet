@@ -166,8 +166,47 @@ pub fn Memory.suggest(
     every i in 0..j { may_precede(result[i], result[j]) }
   }
 
+  // No pair comes twice, and every tie is broken as README.md says.
+  claim every j in 0..result.size {
+    every i in 0..j {
+      result[i].pair != result[j].pair
+        and @ranks_as_high(result[i].pair, result[j].pair, sentence, context)
+    }
+  }
+
+  // A pair that scores enough is only left out if the list is full of ones that rank as high.
+  claim every pair, details in @pairs {
+    if ranking.stated_score(pair.source, sentence, details.most_sides(context)) >= min_score {
+      (any found in result { found.pair == pair })
+        or (result.size == limit
+          and every found in result { @ranks_as_high(found.pair, pair, sentence, context) })
+    }
+  }
+
+  // Nobody has to translate a stored sentence again, or is first offered a translation from
+  // surroundings that fit worse.
+  claim every pair, details in @pairs {
+    if pair.source == sentence and limit > 0 {
+      result.size > 0
+        and result[0].pair.source == sentence
+        and result[0].matching_sides >= details.most_sides(context)
+    }
+  }
+
   var candidates = @candidates(sentence, context, min_score)
   candidates.sort_by(candidate => (candidate.fit.sort_key(), -candidate.added_at))
+  prove every candidate in candidates { @is_measured(candidate, sentence, context) }
+  prove every j in 0..candidates.size {
+    every i in 0..j {
+      @ranks_as_high(
+        @pairs.key_at(candidates[i].position),
+        @pairs.key_at(candidates[j].position),
+        sentence,
+        context,
+      )
+    }
+  }
+
   candidates.first_items(limit)
     .map(candidate => suggestion(@pairs.key_at(candidate.position), candidate.fit, sentence))
 }
@@ -183,10 +222,25 @@ fn Memory.candidates(
 ) -> List<Candidate> {
   claim every candidate in result { @is_measured(candidate, sentence, context) }
   claim every candidate in result { candidate.fit.score >= min_score }
+  claim result.all_distinct(candidate => candidate.position)
+  claim every position in 0..@pairs.size {
+    if @score_at(position, sentence, context) >= min_score {
+      any candidate in result { candidate.position == position }
+    }
+  }
 
   sentence_sketch = Sketch(sentence)
   var candidates = List<Candidate>()
   for position in 0..@pairs.size {
+    invariant every candidate in candidates { candidate.position < position }
+    invariant every candidate in candidates { @is_measured(candidate, sentence, context) }
+    invariant candidates.all_distinct(candidate => candidate.position)
+    invariant every passed in 0..position {
+      if @score_at(passed, sentence, context) >= min_score {
+        any candidate in candidates { candidate.position == passed }
+      }
+    }
+
     details = @pairs.value_at(position)
     if ranking.best_possible_score(details.source_sketch, sentence_sketch) < min_score { continue }
     (sides, added_at) = details.closest_to(context)
@@ -200,10 +254,21 @@ fn Memory.candidates(
 // The most sides that one of the pair's contexts matches, and the latest time that such a one was
 // added.
 fn Details.closest_to(self, context: Context) -> (Sides, Int) {
+  proved require every _, added_at in @added_at { added_at >= 0 }
   claim result.0 == @most_sides(context)
+  claim result.1 == @latest_closest(context)
 
   var best: (Sides, Int) = (0, 0)
   for stored, added_at in @added_at {
+    invariant best >= (0, 0)
+    invariant every seen, at in @added_at {
+      _rest.has(seen) or (ranking.stated_sides(seen, context), at) <= best
+    }
+
+    invariant best == (0, 0) or any seen, at in @added_at {
+      ranking.stated_sides(seen, context) == best.0 and at == best.1
+    }
+
     found = (stored.matching_sides(context), added_at)
     if found > best { best = found }
   }
@@ -241,6 +306,57 @@ spec fn Details.most_sides(self, asked: Context) -> Int {
   Int(any stored, _ in @added_at { ranking.stated_sides(stored, asked) == 1 })
 }
 
+// The latest time that the pair was added with a context that has that many sides in common.
+spec fn Details.latest_closest(self, asked: Context) -> Int {
+  latest_with(@added_at.entry_list(), asked, @most_sides(asked))
+}
+
+spec fn latest_with(dated: [MapEntry<Context, Int>], asked: Context, sides: Int) -> Int {
+  claim result >= 0
+  claim every one in dated {
+    if ranking.stated_sides(one.key, asked) == sides { one.value <= result }
+  }
+
+  claim result == 0 or any one in dated {
+    ranking.stated_sides(one.key, asked) == sides and one.value == result
+  }
+
+  last = dated.last() else return 0
+  before = latest_with(dated[..dated.size - 1], asked, sides)
+  if ranking.stated_sides(last.key, asked) == sides { max(before, last.value) } else { before }
+}
+
+// What a stored pair is ranked by.
+spec data Rank { score: Int, cost: Int, sides: Int, added_at: Int }
+
+spec fn Details.rank(self, source: [Token], sentence: [Token], context: Context) -> Rank {
+  Rank {
+    score: ranking.stated_score(source, sentence, @most_sides(context)),
+    cost: edits.least_cost(source, sentence, 0, 0),
+    sides: @most_sides(context),
+    added_at: @latest_closest(context),
+  }
+}
+
+spec fn Rank.is_as_high_as(self, other: Rank) -> Bool {
+  if @score != other.score { return @score > other.score }
+  if @cost != other.cost { return @cost < other.cost }
+  if @sides != other.sides { return @sides > other.sides }
+  @added_at >= other.added_at
+}
+
+spec fn Memory.ranks_as_high(self, a: Pair, b: Pair, sentence: [Token], context: Context) -> Bool {
+  @pairs.get(a) is some(of_a)
+    and @pairs.get(b) is some(of_b)
+    and of_a.rank(a.source, sentence, context).is_as_high_as(of_b.rank(b.source, sentence, context))
+}
+
+spec fn Memory.score_at(self, position: Int, sentence: [Token], context: Context) -> Int {
+  require 0 <= position < @pairs.size
+
+  @pairs.value_at(position).rank(@pairs.key_at(position).source, sentence, context).score
+}
+
 spec fn Memory.is_measured(
   self,
   candidate: Candidate,
@@ -251,6 +367,7 @@ spec fn Memory.is_measured(
   source = @pairs.key_at(candidate.position).source
   details = @pairs.value_at(candidate.position)
   candidate.fit.matching_sides == details.most_sides(context)
+    and candidate.added_at == details.latest_closest(context)
     and candidate.fit.edit_cost == edits.least_cost(source, sentence, 0, 0)
     and candidate.fit.score == ranking.stated_score(source, sentence, candidate.fit.matching_sides)
 }
