@@ -1,6 +1,8 @@
 // Lines two sentences up, token by token, along their cheapest edits.
 
-import ./edits { change_cost, gap_cost }
+part proofs/alignment
+
+import ./edits { change_cost, gap_cost, least_cost, stated_change, stated_gap }
 import ./tokens { Token }
 
 // Several alignments may be equally cheap. A pairing is certain if all of them have it.
@@ -17,7 +19,8 @@ type Preference = removing | adding
 pub fn align(earlier: [Token], current: [Token]) -> List<Step> {
   claim result.flat_map(earlier_part) == earlier
   claim result.flat_map(current_part) == current
-  claim result.sum(step_cost) == edits.least_cost(earlier, current, 0, 0)
+  claim result.sum(step_cost) == least_cost(earlier, current, 0, 0)
+  claim tells_certainty(result, earlier, current)
 
   // Every cheapest path through the table lies between the one that removes as early as it can and
   // the one that adds as early as it can. So what those two share, all of them share.
@@ -29,6 +32,11 @@ pub fn align(earlier: [Token], current: [Token]) -> List<Step> {
     invariant steps.flat_map(earlier_part) == earlier[..i]
     invariant steps.flat_map(current_part) == current[..j]
     invariant steps.sum(step_cost) + costs[i][j] == costs[0][0]
+    invariant tells_certainty(steps, earlier, current)
+    invariant every p in i..earlier.size {
+      exit(earlier, current, :removing, i, j, p) == exit(earlier, current, :removing, 0, 0, p)
+    }
+
     decreases earlier.size - i + current.size - j
 
     match next_move(costs, earlier, current, i, j, :removing) {
@@ -37,6 +45,8 @@ pub fn align(earlier: [Token], current: [Token]) -> List<Step> {
         i += 1
       }
       :pair => {
+        proof two_walks_decide(earlier, current, 0, 0, i, j)
+        prove (other_partners[i] == j) == always_pairs(earlier, current, 0, 0, i, j)
         steps.push(:paired(earlier[i], current[j], other_partners[i] == j))
         (i, j) = (i + 1, j + 1)
       }
@@ -58,9 +68,17 @@ fn partners_when_adding_first(
 ) -> List<Size?> {
   proved require edits.is_table(costs, earlier, current)
   claim result.size == earlier.size
+  claim follows_adding_walk(result, earlier, current)
 
   var partners = List<Size?>(), j: Size = 0
   while partners.size < earlier.size {
+    invariant follows_adding_walk(partners, earlier, current)
+    invariant j <= current.size
+    invariant every p in partners.size..earlier.size {
+      exit(earlier, current, :adding, partners.size, j, p)
+        == exit(earlier, current, :adding, 0, 0, p)
+    }
+
     decreases earlier.size - partners.size + current.size - j
 
     match next_move(costs, earlier, current, partners.size, j, :adding) {
@@ -87,6 +105,7 @@ fn next_move(
 ) -> Move {
   proved require edits.is_table(costs, earlier, current)
   proved require i <= earlier.size and j <= current.size
+  claim if i < earlier.size { result == preferred_move(earlier, current, preference, i, j) }
 
   if i == earlier.size { return :add }
   if j == current.size { return :remove }
@@ -113,9 +132,49 @@ pub spec fn current_part(step: Step) -> [Token] {
   }
 }
 
-spec fn step_cost(step: Step) -> Int {
+pub spec fn step_cost(step: Step) -> Int {
   match step {
-    :paired(earlier, current, _) => change_cost(earlier, current)
-    :removed(token) | :added(token) => gap_cost(token)
+    :paired(earlier, current, _) => stated_change(earlier, current)
+    :removed(token) | :added(token) => stated_gap(token)
+  }
+}
+
+// A pairing is called certain exactly when every cheapest alignment has it.
+pub spec fn tells_certainty(steps: [Step], earlier: [Token], current: [Token]) -> Bool {
+  every at in 0..steps.size {
+    if steps[at] is :paired(_, _, is_certain) {
+      is_certain == is_certain_after(steps[..at], earlier, current)
+    }
+  }
+}
+
+// Whether every cheapest alignment pairs the two tokens that follow these steps.
+pub spec fn is_certain_after(steps: [Step], earlier: [Token], current: [Token]) -> Bool {
+  (p, q) = (steps.flat_map(earlier_part).size, steps.flat_map(current_part).size)
+  always_pairs(earlier, current, 0, 0, p, q)
+}
+
+// The definition of certainty: whichever cheapest moves turn a[i..] into b[j..], they pair a[p]
+// with b[q].
+pub spec fn always_pairs(a: [Token], b: [Token], i: Int, j: Int, p: Int, q: Int) -> Bool {
+  require 0 <= i <= a.size, 0 <= j <= b.size
+  decreases a.size - i + b.size - j
+
+  if not (i <= p < a.size and j <= q < b.size) { return false }
+  if is_cheapest(:remove, a, b, i, j) and not always_pairs(a, b, i + 1, j, p, q) { return false }
+  if is_cheapest(:add, a, b, i, j) and not always_pairs(a, b, i, j + 1, p, q) { return false }
+  not is_cheapest(:pair, a, b, i, j)
+    or (i == p and j == q)
+    or always_pairs(a, b, i + 1, j + 1, p, q)
+}
+
+// Whether some cheapest way of turning a[i..] into b[j..] begins with this move.
+spec fn is_cheapest(move: Move, a: [Token], b: [Token], i: Int, j: Int) -> Bool {
+  require 0 <= i < a.size, 0 <= j < b.size
+
+  least_cost(a, b, i, j) == match move {
+    :remove => stated_gap(a[i]) + least_cost(a, b, i + 1, j)
+    :pair => stated_change(a[i], b[j]) + least_cost(a, b, i + 1, j + 1)
+    :add => stated_gap(b[j]) + least_cost(a, b, i, j + 1)
   }
 }

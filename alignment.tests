@@ -1,5 +1,6 @@
+import random
 import ./model
-import ./samples { Short, built, sentence }
+import ./samples { Short, built, edited, random_sentence, sentence }
 
 // Writes a pairing as a=b, or as a?b if it isn't certain.
 fn drawn(earlier: Str, current: Str) -> Text {
@@ -52,5 +53,14 @@ test "the same holds for all sentences of three tokens out of four, where ties a
         expect certain_pairings(align(earlier, current)) == model.certain_pairings(earlier, current)
       }
     }
+  }
+}
+
+test "it holds for long sentences too, whether they're close or not" (seed: u64) {
+  var rng = random.new(seed)
+  earlier = random_sentence(edit rng, 30)
+  close = edited(edit rng, earlier)
+  for current in [close, random_sentence(edit rng, 30)] {
+    expect certain_pairings(align(earlier, current)) == model.consensus(earlier, current).pairings
   }
 }

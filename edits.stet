@@ -102,11 +102,11 @@ pub spec fn least_cost(earlier: [Token], current: [Token], i: Int, j: Int) -> In
   min(changing, min(removing, adding))
 }
 
-spec fn stated_gap(token: Token) -> Int {
+pub spec fn stated_gap(token: Token) -> Int {
   if token.kind == :word { 4 } else { 2 }
 }
 
-spec fn stated_change(a: Token, b: Token) -> Int {
+pub spec fn stated_change(a: Token, b: Token) -> Int {
   if a == b { 0 } else if a.kind == b.kind and a.kind != :word { 1 } else { 4 }
 }
 
