@@ -1,6 +1,7 @@
 // Carries changed values over into an old target, and marks the differences that remain.
 
 import ./alignment { Step }
+import ./edits { least_cost, stated_change, stated_gap }
 import ./tokens { Token }
 
 // What became of one token of the old source, of the new sentence, or of one from each.
@@ -33,12 +34,17 @@ pub fn Mark.needs_human(self) -> Bool {
 pub fn marks_for(source: [Token], target: [Token], sentence: [Token]) -> List<Mark> {
   claim covers(result, source, sentence)
   claim every mark in result { is_safe(mark, source, target) }
+  claim follow_the_rules(result, source, target, sentence)
 
   steps = alignment.align(source, sentence)
   var marks = List<Mark>()
   for at, step in steps {
     invariant marks.flat_map(earlier_part) == steps[..at].flat_map(alignment.earlier_part)
     invariant marks.flat_map(current_part) == steps[..at].flat_map(alignment.current_part)
+    invariant marks.sum(mark_cost) == steps[..at].sum(alignment.step_cost)
+    invariant every k in 0..marks.size {
+      is_right(marks[k], is_certain_after(marks[..k], source, sentence), source, target)
+    }
 
     marks.push(mark_for(step, source, target))
   }
@@ -63,6 +69,7 @@ fn mark_pairing(
   target: [Token],
 ) -> Mark {
   claim is_safe(result, source, target)
+  claim if source.has(earlier) { is_right(result, is_certain, source, target) }
   claim (result is :replaced(_, _, _))
     == (is_certain and earlier != current and is_unambiguous(earlier, current, source, target))
 
@@ -115,6 +122,58 @@ spec fn current_part(mark: Mark) -> [Token] {
     :same(token) | :replaced(_, token, _) | :changed(_, token, _) | :added(token) => [token]
     :removed(_) => []
   }
+}
+
+// The marks are a cheapest way of editing the source into the sentence, and each is the right one
+// for its tokens.
+pub spec fn follow_the_rules(
+  marks: [Mark],
+  source: [Token],
+  target: [Token],
+  sentence: [Token],
+) -> Bool {
+  marks.sum(mark_cost) == least_cost(source, sentence, 0, 0) and every at in 0..marks.size {
+    is_right(marks[at], is_certain_after(marks[..at], source, sentence), source, target)
+  }
+}
+
+spec fn mark_cost(mark: Mark) -> Int {
+  match mark {
+    :same(_) => 0
+    :replaced(earlier, current, _) | :changed(earlier, current, _) =>
+      stated_change(earlier, current)
+    :removed(token) | :added(token) => stated_gap(token)
+  }
+}
+
+// Whether every cheapest alignment pairs the two tokens that follow these marks.
+spec fn is_certain_after(marks: [Mark], source: [Token], sentence: [Token]) -> Bool {
+  (p, q) = (marks.flat_map(earlier_part).size, marks.flat_map(current_part).size)
+  alignment.always_pairs(source, sentence, 0, 0, p, q)
+}
+
+// A change is carried over exactly when there's no reason not to, and otherwise gives the first.
+spec fn is_right(mark: Mark, is_certain: Bool, source: [Token], target: [Token]) -> Bool {
+  match mark {
+    :replaced(a, b, _) => a != b and first_reason(a, b, is_certain, source, target) is none
+    :changed(a, b, reason) => a != b and first_reason(a, b, is_certain, source, target) == reason
+    :same(_) | :removed(_) | :added(_) => true
+  }
+}
+
+spec fn first_reason(
+  earlier: Token,
+  current: Token,
+  is_certain: Bool,
+  source: [Token],
+  target: [Token],
+) -> Reason? {
+  if earlier.kind == :word or current.kind != earlier.kind { return :wording }
+  if not is_certain { return :unclear_pairing }
+  if source.count(token => token == earlier) > 1 { return :repeated_in_source }
+  if not target.has(earlier) { return :missing_from_target }
+  if target.count(token => token == earlier) > 1 { return :repeated_in_target }
+  none
 }
 
 // If the mark is a replacement, it's unambiguous and it points at the old value in the target.

@@ -292,6 +292,7 @@ spec fn is_faithful(found: Suggestion, sentence: [Token]) -> Bool {
     and found.score == ranking.stated_score(found.pair.source, sentence, found.matching_sides)
     and repair.covers(found.marks, found.pair.source, sentence)
     and (every mark in found.marks { repair.is_safe(mark, found.pair.source, found.pair.target) })
+    and repair.follow_the_rules(found.marks, found.pair.source, found.pair.target, sentence)
     and repair.is_repair(found.target, found.pair.target, found.marks)
 }
 
