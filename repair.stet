@@ -1,5 +1,7 @@
 // Carries changed values over into an old target, and marks the differences that remain.
 
+part proofs/repair
+
 import ./alignment { Step }
 import ./edits { least_cost, stated_change, stated_gap }
 import ./tokens { Token }
@@ -205,4 +207,11 @@ pub spec fn is_repair(tokens: [Token], target: [Token], marks: [Mark]) -> Bool {
 
 spec fn puts(mark: Mark, token: Token, position: Int) -> Bool {
   mark is :replaced(_, current, at) and at == position and current == token
+}
+
+// Nobody is told that a value was carried over when the target doesn't have it.
+pub spec fn has_new_values(tokens: [Token], marks: [Mark]) -> Bool {
+  every mark in marks {
+    if mark is :replaced(_, current, at) { tokens.get(at) == current }
+  }
 }

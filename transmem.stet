@@ -193,6 +193,11 @@ pub fn Memory.suggest(
     }
   }
 
+  // A perfect match is the stored translation, and needs nobody.
+  claim every found in result {
+    if found.score == 100 { is_as_stored(found) }
+  }
+
   var candidates = @candidates(sentence, context, min_score)
   candidates.sort_by(candidate => (candidate.fit.sort_key(), -candidate.added_at))
   prove every candidate in candidates { @is_measured(candidate, sentence, context) }
@@ -279,11 +284,14 @@ fn Details.closest_to(self, context: Context) -> (Sides, Int) {
 fn suggestion(pair: Pair, fit: Fit, sentence: [Token]) -> Suggestion {
   proved require fit.score == ranking.stated_score(pair.source, sentence, fit.matching_sides)
   claim is_faithful(result, sentence)
+  claim if result.score == 100 { is_as_stored(result) }
   claim result.pair == pair
   claim result.score == fit.score and result.matching_sides == fit.matching_sides
 
   marks = repair.marks_for(pair.source, pair.target, sentence)
   target = repair.repaired(pair.target, marks)
+  proof repair.replacements_never_collide(marks, pair.source, pair.target, sentence)
+  proof repair.identical_sentences_have_no_differences(marks, pair.source, pair.target, sentence)
   Suggestion { pair, score: fit.score, matching_sides: fit.matching_sides, target, marks }
 }
 
@@ -294,6 +302,11 @@ spec fn is_faithful(found: Suggestion, sentence: [Token]) -> Bool {
     and (every mark in found.marks { repair.is_safe(mark, found.pair.source, found.pair.target) })
     and repair.follow_the_rules(found.marks, found.pair.source, found.pair.target, sentence)
     and repair.is_repair(found.target, found.pair.target, found.marks)
+    and repair.has_new_values(found.target, found.marks)
+}
+
+spec fn is_as_stored(found: Suggestion) -> Bool {
+  found.target == found.pair.target and every mark in found.marks { mark is :same(_) }
 }
 
 spec fn may_precede(first: Suggestion, second: Suggestion) -> Bool {

@@ -102,3 +102,45 @@ proof fn two_walks_decide(a: [Token], b: [Token], i: Int, j: Int, p: Int, q: Int
     moves_are_in_order(a, b, :adding, i, j, p)
   }
 }
+
+// A check on the definition of certainty, which doesn't look at moves. Any list of steps that lines
+// up a[i..] with b[j..] at the least cost has each certain pairing.
+pub proof fn no_rival_disagrees(
+  rival: [Step],
+  a: [Token],
+  b: [Token],
+  i: Int,
+  j: Int,
+  p: Int,
+  q: Int,
+) {
+  require 0 <= i <= a.size, 0 <= j <= b.size
+  require rival.flat_map(earlier_part) == a[i..], rival.flat_map(current_part) == b[j..]
+  decreases rival.size
+  claim rival.sum(step_cost) >= least_cost(a, b, i, j)
+  claim if rival.sum(step_cost) == least_cost(a, b, i, j) and always_pairs(a, b, i, j, p, q) {
+    has_pairing(rival, p - i, q - j)
+  }
+
+  if rival.first() is some(step) {
+    prove rival == [step] + rival[1..]
+    prove a[i..] == earlier_part(step) + rival[1..].flat_map(earlier_part)
+    prove b[j..] == current_part(step) + rival[1..].flat_map(current_part)
+    no_rival_disagrees(
+      rival[1..],
+      a,
+      b,
+      i + earlier_part(step).size,
+      j + current_part(step).size,
+      p,
+      q,
+    )
+  }
+}
+
+// Whether the steps pair their earlier token at position p with their current one at q.
+spec fn has_pairing(steps: [Step], p: Int, q: Int) -> Bool {
+  step = steps.first() else return false
+  if p == 0 and q == 0 { return step is :paired(_, _, _) }
+  has_pairing(steps[1..], p - earlier_part(step).size, q - current_part(step).size)
+}
