@@ -123,14 +123,32 @@ pub data Entry { pair: Pair, context: Context = Context {} }
 // Returns each pair with each of its contexts, oldest first. Adding them in that order to a new
 // memory makes one that gives the same suggestions.
 pub fn Memory.entries(self) -> List<Entry> {
+  claim every entry in result { @added_at(entry.pair, entry.context) is not none }
+  claim every pair, details in @pairs {
+    every context, _ in details.added_at { result.has(Entry { pair, context }) }
+  }
+
   var dated = List<(Int, Entry)>()
   for pair, details in @pairs {
-    for context, added_at in details.added_at { dated.push((added_at, Entry { pair, context })) }
+    invariant every done, its in @pairs { _rest.has(done) or its.is_listed(done, dated) }
+
+    spec before = dated
+    for context, added_at in details.added_at {
+      invariant every item in before { dated.has(item) }
+      invariant every done, at in details.added_at {
+        _rest.has(done) or dated.has((at, Entry { pair, context: done }))
+      }
+
+      dated.push((added_at, Entry { pair, context }))
+    }
   }
 
   dated.sort_by_int(((added_at, _)) => added_at)
+  prove every pair, details in @pairs { details.is_listed(pair, dated) }
+  spec sorted = dated
   var entries = List<Entry>()
   for (_, entry) in take dated { entries.push(entry) }
+  prove entries == sorted.map(item => item.1)
   entries
 }
 
@@ -141,6 +159,10 @@ pub Memory is StandIn {
   fn stand_in(self) -> List<Entry> { @entries() }
 
   fn from_stand_in(take entries: List<Entry>) -> Memory? {
+    claim result is some(restored) and every entry: Entry {
+      (restored.added_at(entry.pair, entry.context) is not none) == (old entries).has(entry)
+    }
+
     var memory = Memory.new()
     for entry in take entries { memory.add(entry.pair, entry.context) }
     memory
@@ -384,4 +406,8 @@ spec fn Memory.is_measured(
     and candidate.added_at == details.latest_closest(context)
     and candidate.fit.edit_cost == edits.least_cost(source, sentence, 0, 0)
     and candidate.fit.score == ranking.stated_score(source, sentence, candidate.fit.matching_sides)
+}
+
+spec fn Details.is_listed(self, pair: Pair, dated: [(Int, Entry)]) -> Bool {
+  every context, added_at in @added_at { dated.has((added_at, Entry { pair, context })) }
 }

@@ -256,6 +256,21 @@ test "a memory that's saved and read back gives the same suggestions" (
     == memory.suggest(built(asked), context_of(sides), 0, 99)
 }
 
+test "the entries are each addition that's still stored, oldest first" (steps: Steps) {
+  (memory, rows) = after_steps(steps)
+  var expected = List<Entry>()
+  for at, row in rows {
+    if rows[at + 1..].has(row) { continue }
+    expected.push(Entry {
+      pair: Pair { source: row.source, target: row.target },
+      context: Context { before: row.before, after: row.after },
+    })
+  }
+
+  expect memory.entries() == expected
+  expect memory.size() == Set.of(expected.map(entry => entry.pair)).size
+}
+
 const saved_json =
   `[{"pair":{"source":[{"kind":"name","text":"Ann"}],"target":[]},"context":{"before":[]}}]`
 
