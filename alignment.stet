@@ -72,8 +72,6 @@ fn partners_when_adding_first(
 
   var partners = List<Size?>(), j: Size = 0
   while partners.size < earlier.size {
-    invariant follows_adding_walk(partners, earlier, current)
-    invariant j <= current.size
     invariant every p in partners.size..earlier.size {
       exit(earlier, current, :adding, partners.size, j, p)
         == exit(earlier, current, :adding, 0, 0, p)

@@ -22,7 +22,6 @@ pub fn Sketch.new(sentence: [Token]) -> Sketch {
   for at, token in sentence {
     invariant every lane in 0..4 { word_bits[lane] == bits_of(sentence[..at], lane) }
 
-    prove sentence[..at + 1][..at] == sentence[..at]
     if token.is_replaceable() { continue }
     bit = xxh.xxh32(token.text) % 256
     word_bits[bit / 64] |= u64(1) << (bit % 64)

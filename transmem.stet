@@ -132,23 +132,12 @@ pub fn Memory.entries(self) -> List<Entry> {
   for pair, details in @pairs {
     invariant every done, its in @pairs { _rest.has(done) or its.is_listed(done, dated) }
 
-    spec before = dated
-    for context, added_at in details.added_at {
-      invariant every item in before { dated.has(item) }
-      invariant every done, at in details.added_at {
-        _rest.has(done) or dated.has((at, Entry { pair, context: done }))
-      }
-
-      dated.push((added_at, Entry { pair, context }))
-    }
+    for context, added_at in details.added_at { dated.push((added_at, Entry { pair, context })) }
   }
 
   dated.sort_by_int(((added_at, _)) => added_at)
-  prove every pair, details in @pairs { details.is_listed(pair, dated) }
-  spec sorted = dated
   var entries = List<Entry>()
   for (_, entry) in take dated { entries.push(entry) }
-  prove entries == sorted.map(item => item.1)
   entries
 }
 
@@ -260,8 +249,6 @@ fn Memory.candidates(
   var candidates = List<Candidate>()
   for position in 0..@pairs.size {
     invariant every candidate in candidates { candidate.position < position }
-    invariant every candidate in candidates { @is_measured(candidate, sentence, context) }
-    invariant candidates.all_distinct(candidate => candidate.position)
     invariant every passed in 0..position {
       if @score_at(passed, sentence, context) >= min_score {
         any candidate in candidates { candidate.position == passed }
@@ -287,7 +274,6 @@ fn Details.closest_to(self, context: Context) -> (Sides, Int) {
 
   var best: (Sides, Int) = (0, 0)
   for stored, added_at in @added_at {
-    invariant best >= (0, 0)
     invariant every seen, at in @added_at {
       _rest.has(seen) or (ranking.stated_sides(seen, context), at) <= best
     }

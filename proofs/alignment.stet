@@ -82,7 +82,10 @@ proof fn moves_are_in_order(
   claim exit(a, b, preference, i + 1, j, p) <= exit(a, b, preference, i + 1, j + 1, p)
   claim exit(a, b, preference, i + 1, j + 1, p) <= exit(a, b, preference, i, j + 1, p)
 
+  // Removing starts to the left of pairing.
   walks_never_cross(a, b, preference, i + 1, j + 1, i + 1, j, p)
+
+  // Pairing starts below adding.
   walks_never_cross(a, b, preference, i, j + 1, i + 1, j + 1, p)
 }
 

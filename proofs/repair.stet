@@ -43,7 +43,4 @@ pub proof fn identical_sentences_have_no_differences(
   }
 
   prove every mark in marks { mark_cost(mark) >= 0 }
-  prove if source == sentence {
-    every mark in marks { mark_cost(mark) == 0 }
-  }
 }

@@ -36,13 +36,7 @@ proof fn a_word_sets_its_bit(sentence: [Token], token: Token) {
   if sentence.last() is some(last) {
     before = sentence[..sentence.size - 1]
     a_word_sets_its_bit(before, token)
-    a_set_bit_stays(bits_of(before, bit_of(token) / 64), bit_of(last) % 64, bit_of(token) % 64)
   }
-}
-
-proof fn a_set_bit_stays(bits: u64, k: Int, other: Int) {
-  require 0 <= k < 64, 0 <= other < 64
-  claim has_bit(with_bit(bits, k), other) == (other == k or has_bit(bits, other))
 }
 
 proof fn one_bit_adds_at_most_one(bits: u64, mask: u64, k: Int) {
@@ -58,16 +52,8 @@ proof fn lacking_words_are_paid_for(a: [Token], b: [Token], i: Int, j: Int) {
   claim 4 * a[i..].count(token => is_lacking(token, b)) <= least_cost(a, b, i, j)
   claim 4 * b[j..].count(token => is_lacking(token, a)) <= least_cost(a, b, i, j)
 
-  if i < a.size {
-    lacking_words_are_paid_for(a, b, i + 1, j)
-    prove a[i..] == [a[i]] + a[i + 1..]
-  }
-
-  if j < b.size {
-    lacking_words_are_paid_for(a, b, i, j + 1)
-    prove b[j..] == [b[j]] + b[j + 1..]
-  }
-
+  if i < a.size { lacking_words_are_paid_for(a, b, i + 1, j) }
+  if j < b.size { lacking_words_are_paid_for(a, b, i, j + 1) }
   if i < a.size and j < b.size { lacking_words_are_paid_for(a, b, i + 1, j + 1) }
 }
 
