@@ -18,6 +18,6 @@
 - A token that moved is counted as edits, and isn't recognized as a move.
 - A removed value stays in the target, and an added one isn't put there. Both are marked.
 - Opening and closing tags are replaced separately. If an opening tag is replaced and its closing tag is ambiguous, they don't match until a person deals with the mark.
-- A pair with several contexts is judged by the one that matches best. Sides from different contexts aren't combined.
+- A pair with several contexts is judged by the one that matches best. Sides from different contexts aren't combined. In a tie, its date is the latest that it was added with such a context, so using it elsewhere doesn't undo a correction made here.
 - The bonus counts toward `min_score`.
 - Empty sources, targets and sentences are accepted, and two empty sentences are identical.

@@ -55,20 +55,33 @@ A value is replaced only if all of these hold. Otherwise the old target keeps it
 The new value is copied as it's written. The package knows no grammar or number formats, so a plural or a case ending may need to change even when nothing is marked. If your languages write numbers differently, store them in one neutral form and format them afterward.
 
 ## What's proved
-These hold for every call that returns.
-- A suggestion scores 100 exactly when its source is identical to the sentence.
-- Suggestions are stored pairs, within `min_score` and `limit`, in order of score. Among identical sources, more matching sides come first.
-- A replaced value is a number, name or tag that occurs once in the old source and once in the old target, and it's replaced there by one of its kind.
-- Every other target token is untouched and in its place.
-- Both the old source and the new sentence can be read back from the marks, so no difference is left out.
-- The edit cost is the least possible under the table above.
-- Adding or removing a pair doesn't add or remove any other.
+These hold for every call that returns, at any length of sentence. The proofs rely on the claims of Stet's standard library and its xxh package. The longer arguments are in proofs/.
+
+**Finding and ranking**
+- A suggestion scores 100 exactly when its source is identical to the sentence. Any other score follows the formula above, from the least possible edit cost.
+- `matching_sides` is the most sides that any one of the pair's stored contexts shares with the one that you asked with.
+- Suggestions are stored pairs, within `min_score` and `limit`, and none comes twice. They're in the order given above, with all its tie-breaks.
+- No match is missed. A pair that reaches `min_score` is only left out if `limit` others rank at least as high. That covers the quick filter, which skips distant sources.
+- If an identical source is stored and `limit` isn't 0, the first suggestion is one, and no other has more matching sides.
+
+**Replacing and marking**
+- Both the old source and the new sentence can be read back from the marks, so no difference is left out. The marks' edits add up to the least possible cost.
+- A value is replaced exactly when the three conditions above hold, and the target then has the new value in the old one's place.
+- Every other target token is untouched and in its place. A perfect match has the stored target and only `:same` marks.
+- A `:changed` mark has two different tokens, and gives the first reason that applies. `differences()` and `needs_human()` count just the `:changed`, `:removed` and `:added` marks.
+
+**Storing**
+- `add` keeps the pair and its context as the latest addition, and `remove` forgets the pair. Neither changes any other pair or its contexts, and `add` keeps the pair's earlier ones.
+- `entries()` has every stored pair with each of its contexts, and nothing else. A memory that's rebuilt from a saved list of entries has just those.
 
 ## What's only tested
-- That no better pair is missed, the exact scores below 100, the counting of matching sides, the other tie-breaks, whether a pairing is certain, and that every safe replacement is made. These are compared with a slow model that tries every alignment.
-- The reason that a mark gives, and that `differences()` picks the right marks.
-- That the quick filter, which skips distant sources, never overstates a distance.
-- That a memory which is saved and read back gives the same suggestions.
+- That `entries()` is oldest first with no repeats, that its JSON and bytes read back, and so that a saved memory gives the same suggestions.
+- `size()`, and the functions that make tokens.
+- That calls return without a panic. Indexes and sums that aren't proved safe are checked at run time.
+- Which of several equally cheap ways of lining up two sentences the marks show. That never changes the target.
+- That the quick filter's bound is high enough to be useful, on a few examples. A low one would only make lookups slower.
+
+Scores, order, certainty, marks and targets are also compared with a separate, slow model, on sentences of up to about 30 tokens.
 
 ## Speed and memory
 bench/main.stet makes up sentences of 5 to 30 tokens, each with both neighbors as its context. With 100,000 pairs, a lookup took about 1 ms, and with a million about 25 ms. A `min_score` of 0 turns the filter off, and took 125 ms for 100,000. Each such pair takes about 4 KB.
