@@ -1,5 +1,6 @@
 import codec
 import random { Rng }
+import tasks
 import ./model
 import ./samples { Piece, built, edited, random_sentence, sentence, shorthand }
 
@@ -228,6 +229,20 @@ test "each of a thousand sources is still found after others are removed" {
     expected: List<Pair> = if n % 3 == 0 { [] } else { [stored] }
     expect memory.suggest(stored.source, min_score: 90).map(one => one.pair) == expected
   }
+}
+
+// Looks a sentence up with 8 MB to work in. A number for each pair of tokens in two sentences of
+// 2,000 would take 32 MB.
+fn suggest_in_8_mb(source: [Token], current: [Token]) -> Suggestion {
+  var memory = Memory.new()
+  memory.add(Pair { source, target: source.reversed() })
+  limits = tasks.Limits { memory: 8 << 20 }
+  tasks.isolated(limits, () => memory.suggest(current, min_score: 0)[0])
+}
+
+test "a long stored text is found again without running out of memory" {
+  text = List.filled_by(2000, n => word("w{n}"))
+  expect suggest_in_8_mb(text, text).score == 100
 }
 
 fn as_answer(found: Suggestion) -> model.Answer {
