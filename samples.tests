@@ -38,7 +38,7 @@ pub fn shorthand(tokens: [Token]) -> Text {
 
 // Half of these are words, of which there are enough for their hashes to collide. There are few
 // values, so they often repeat, and they're spelled like each other and like the commonest words.
-fn random_token(edit rng: Rng) -> Token {
+pub fn random_token(edit rng: Rng) -> Token {
   if rng.below(3) == 0 { return Token { kind: :word, text: "{rng.below(1000)}" } }
   kind = Kind.all[rng.below(Kind.all.size)]
   Token { kind, text: "{rng.below(5)}" }

@@ -2,7 +2,7 @@ import codec
 import random { Rng }
 import tasks
 import ./model
-import ./samples { Piece, built, edited, random_sentence, sentence, shorthand }
+import ./samples { Piece, built, edited, random_sentence, random_token, sentence, shorthand }
 
 fn pair(source: Str, target: Str) -> Pair {
   Pair { source: sentence(source), target: sentence(target) }
@@ -243,6 +243,17 @@ fn suggest_in_8_mb(source: [Token], current: [Token]) -> Suggestion {
 test "a long stored text is found again without running out of memory" {
   text = List.filled_by(2000, n => word("w{n}"))
   expect suggest_in_8_mb(text, text).score == 100
+}
+
+test "nor does a lookup run out of memory however two long texts differ" {
+  var rng = random.new(1)
+  source = List.filled_by(2000, _ => random_token(edit rng))
+  close = edited(edit rng, source)
+  unrelated = List.filled_by(2000, _ => random_token(edit rng))
+  respelled = source.map(token => Token { ..token, text: "{token.text}!" })
+  current = each(close, unrelated, respelled, source + source, copy source[1000..], [word("x")])
+  found = suggest_in_8_mb(source, current)
+  expect model.script_of(found.marks).cost == edits.distance(source, current)
 }
 
 fn as_answer(found: Suggestion) -> model.Answer {
