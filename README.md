@@ -86,4 +86,4 @@ Scores, order, certainty, marks and targets are also compared with a separate, s
 ## Speed and memory
 bench/main.stet makes up sentences of 5 to 30 tokens, each with both neighbors as its context. With 100,000 pairs, a lookup took about 1 ms, and with a million about 25 ms. A `min_score` of 0 turns the filter off, and took 125 ms for 100,000. Each such pair takes about 4 KB.
 
-Comparing two sentences takes time in proportion to the product of their lengths, and marking a suggestion takes 8 bytes times that product: two of 10,000 tokens took 1.4 s and 800 MB. So split documents into sentences, and limit the length of any that come from strangers.
+Comparing two sentences takes time in proportion to the product of their lengths: two of 10,000 tokens took 2 s and 26 MB, and two of 50,000 about a minute and 210 MB. So split documents into sentences, and limit the length of any that come from strangers.

@@ -24,14 +24,15 @@ pub fn align(earlier: [Token], current: [Token]) -> List<Step> {
 
   // Every cheapest path through the table lies between the one that removes as early as it can and
   // the one that adds as early as it can. So what those two share, all of them share.
-  costs = edits.cost_table(earlier, current)
-  other_partners = partners_when_adding_first(costs, earlier, current)
+  var costs = edits.cost_table(earlier, current)
+  other_partners = partners_when_adding_first(edit costs, earlier, current)
   var steps = List<Step>(), i: Size = 0, j: Size = 0
   while i < earlier.size or j < current.size {
     invariant i <= earlier.size and j <= current.size
     invariant steps.flat_map(earlier_part) == earlier[..i]
     invariant steps.flat_map(current_part) == current[..j]
-    invariant steps.sum(step_cost) + costs[i][j] == costs[0][0]
+    invariant steps.sum(step_cost) + least_cost(earlier, current, i, j)
+      == least_cost(earlier, current, 0, 0)
     invariant tells_certainty(steps, earlier, current)
     invariant every p in i..earlier.size {
       exit(earlier, current, :removing, i, j, p) == exit(earlier, current, :removing, 0, 0, p)
@@ -39,7 +40,7 @@ pub fn align(earlier: [Token], current: [Token]) -> List<Step> {
 
     decreases earlier.size - i + current.size - j
 
-    match next_move(costs, earlier, current, i, j, :removing) {
+    match next_move(edit costs, earlier, current, i, j, :removing) {
       :remove => {
         steps.push(:removed(earlier[i]))
         i += 1
@@ -62,11 +63,12 @@ pub fn align(earlier: [Token], current: [Token]) -> List<Step> {
 
 // Returns, for each earlier token, the position of the current token that it's paired with.
 fn partners_when_adding_first(
-  costs: [List<Int>],
+  edit costs: List<List<Int>>,
   earlier: [Token],
   current: [Token],
 ) -> List<Size?> {
   proved require edits.is_table(costs, earlier, current)
+  claim edits.is_table(costs, earlier, current)
   claim result.size == earlier.size
   claim follows_adding_walk(result, earlier, current)
 
@@ -79,7 +81,7 @@ fn partners_when_adding_first(
 
     decreases earlier.size - partners.size + current.size - j
 
-    match next_move(costs, earlier, current, partners.size, j, :adding) {
+    match next_move(edit costs, earlier, current, partners.size, j, :adding) {
       :remove => partners.push(none)
       :pair => {
         partners.push(j)
@@ -94,7 +96,7 @@ fn partners_when_adding_first(
 
 // Returns a move that begins a cheapest way of turning earlier[i..] into current[j..].
 fn next_move(
-  costs: [List<Int>],
+  edit costs: List<List<Int>>,
   earlier: [Token],
   current: [Token],
   i: Size,
@@ -103,10 +105,12 @@ fn next_move(
 ) -> Move {
   proved require edits.is_table(costs, earlier, current)
   proved require i <= earlier.size and j <= current.size
+  claim edits.is_table(costs, earlier, current)
   claim if i < earlier.size { result == preferred_move(earlier, current, preference, i, j) }
 
   if i == earlier.size { return :add }
   if j == current.size { return :remove }
+  edits.load_rows(edit costs, earlier, current, i)
   can_remove = costs[i][j] == gap_cost(earlier[i]) + costs[i + 1][j]
   can_pair = costs[i][j] == change_cost(earlier[i], current[j]) + costs[i + 1][j + 1]
   can_add = costs[i][j] == gap_cost(current[j]) + costs[i][j + 1]

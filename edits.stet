@@ -32,18 +32,37 @@ pub fn distance(earlier: [Token], current: [Token]) -> Int {
   row[0]
 }
 
-// Returns every row that `distance` passes through, from which the edits themselves can be read.
+// Starts a table of the rows that `distance` passes through, from which the edits themselves can be
+// read. They'd take gigabytes for two long texts, so a row is empty until `load_rows` fills it.
 pub fn cost_table(earlier: [Token], current: [Token]) -> List<List<Int>> {
   claim is_table(result, earlier, current)
 
-  var rows = List.filled(earlier.size + 1, List<Int>()), row = last_row(earlier, current)
-  rows[earlier.size] = row
-  for i in reverse 0..earlier.size {
-    move_up(edit row, earlier, current, i)
-    rows[i] = row
+  var rows = List.filled(earlier.size + 1, List<Int>())
+  rows[earlier.size] = last_row(earlier, current)
+  rows
+}
+
+// Fills rows i and i + 1 for a walk down the table. It keeps the stretch of rows that comes next,
+// and the rows where stretches meet, from which the rest can be worked out again.
+pub fn load_rows(edit rows: List<List<Int>>, earlier: [Token], current: [Token], i: Size) {
+  proved require i < earlier.size and is_table(rows, earlier, current)
+  claim is_table(rows, earlier, current)
+  claim is_row(rows[i], earlier, current, i) and is_row(rows[i + 1], earlier, current, i + 1)
+
+  if not rows[i].is_empty() and not rows[i + 1].is_empty() { return }
+  stretch = earlier.size.isqrt() + 1
+  for passed in max(i - stretch, 0)..i {
+    if passed % stretch != 0 { rows[passed] = [] }
   }
 
-  rows
+  var known = i + 1
+  while rows[known].is_empty() { known += 1 }
+
+  var row = copy rows[known]
+  for k in reverse i..known {
+    move_up(edit row, earlier, current, k)
+    if k <= i + stretch or k % stretch == 0 { rows[k] = row }
+  }
 }
 
 // Row i holds, for each j, the cost of turning earlier[i..] into current[j..]. In the last row,
@@ -116,7 +135,9 @@ spec fn is_row(row: [Int], earlier: [Token], current: [Token], i: Int) -> Bool {
     and every j in 0..=current.size { row[j] == least_cost(earlier, current, i, j) }
 }
 
+// The last row is filled, and each row that's filled is right.
 pub spec fn is_table(rows: [List<Int>], earlier: [Token], current: [Token]) -> Bool {
   rows.size == earlier.size + 1
-    and every i in 0..=earlier.size { is_row(rows[i], earlier, current, i) }
+    and not rows[earlier.size].is_empty()
+    and every i in 0..=earlier.size { rows[i].is_empty() or is_row(rows[i], earlier, current, i) }
 }
