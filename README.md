@@ -29,7 +29,7 @@ demo/main.stet goes on to print each mark.
 |-|-|
 | `word`, `number`, `name`, `tag` | Make one token. `words` makes a list of words by splitting at spaces. |
 | `memory.add(pair, context)` | Stores a pair. The context is optional. A pair that's added again is kept once, with all its contexts. |
-| `memory.suggest(sentence, context, min_score: 70, limit: 5)` | Returns suggestions, best first. Only the sentence is required. |
+| `memory.suggest(sentence, context, min_score: 70, limit: 5)` | Returns suggestions, best first. Only the sentence is required. For no limit, pass `memory.size()`. |
 | `memory.remove(pair)`, `has(pair)`, `size()`, `entries()` | Forget a pair, or see what's stored. |
 | `json.encode(memory)`, `json.decode<Memory>(text)` | Save a memory and read it back. `bytes.encode` and `bytes.try_decode` work too. |
 
@@ -58,6 +58,7 @@ The new value is copied as it's written. The package knows no grammar or number 
 These hold for every call that returns, at any length of sentence. The proofs rely on the claims of Stet's standard library and its xxh package. The longer arguments are in proofs/.
 
 **Finding and ranking**
+- `suggest` always returns, and never panics, unless memory runs out. A `min_score` outside 0 to 100, or a `limit` that isn't a `Size`, panics in the caller.
 - A suggestion scores 100 exactly when its source is identical to the sentence. Any other score follows the formula above, from the least possible edit cost.
 - `matching_sides` is the most sides that any one of the pair's stored contexts shares with the one that you asked with.
 - Suggestions are stored pairs, within `min_score` and `limit`, and none comes twice. They're in the order given above, with all its tie-breaks.
@@ -77,7 +78,7 @@ These hold for every call that returns, at any length of sentence. The proofs re
 ## What's only tested
 - That `entries()` is oldest first with no repeats, that its JSON and bytes read back, and so that a saved memory gives the same suggestions.
 - `size()`, and the functions that make tokens.
-- That calls return without a panic. Indexes and sums that aren't proved safe are checked at run time.
+- That calls other than `suggest`, `remove` and `entries` don't panic.
 - Which of several equally cheap ways of lining up two sentences the marks show. That never changes the target.
 - That the quick filter's bound is high enough to be useful, on a few examples. A low one would only make lookups slower.
 

@@ -28,7 +28,7 @@ pub fn Context.matching_sides(self, other: Context) -> Sides {
 }
 
 // How well a stored pair fits a new sentence.
-pub data Fit { score: Score, edit_cost: Int, matching_sides: Sides }
+pub data Fit { score: Score, edit_cost: Int, matching_sides: Sides } where edit_cost >= 0
 
 pub fn fit(earlier: [Token], current: [Token], matching_sides: Sides) -> Fit {
   claim (result.score == 100) == (earlier == current)
@@ -60,7 +60,9 @@ fn score_for(edit_cost: Int, longer_size: Size, matching_sides: Sides) -> Score 
 
   if edit_cost == 0 { return perfect_score }
   rewriting = word_cost * longer_size
-  similarity = perfect_score * (rewriting - edit_cost) / rewriting
+
+  // The first division is exact, and keeps the product from overflowing at any size.
+  similarity = perfect_score / word_cost * (rewriting - edit_cost) / longer_size
   min(similarity + bonus_per_side * matching_sides, perfect_score - 1)
 }
 

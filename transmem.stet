@@ -105,6 +105,7 @@ pub fn Memory.add(edit self, pair: Pair, context: Context = Context {}) {
 
 // Forgets a pair and all its contexts, as for a mistranslation. Returns whether it was there.
 pub fn Memory.remove(edit self, pair: Pair) -> Bool {
+  claim never panics
   claim result == (old self).has(pair)
   claim every other: Pair { @has(other) == (other != pair and (old self).has(other)) }
 
@@ -123,6 +124,7 @@ pub data Entry { pair: Pair, context: Context = Context {} }
 // Returns each pair with each of its contexts, oldest first. Adding them in that order to a new
 // memory makes one that gives the same suggestions.
 pub fn Memory.entries(self) -> List<Entry> {
+  claim never panics
   claim every entry in result { @added_at(entry.pair, entry.context) is not none }
   claim every pair, details in @pairs {
     every context, _ in details.added_at { result.has(Entry { pair, context }) }
@@ -166,6 +168,10 @@ pub fn Memory.suggest(
   min_score: Score = 70,
   limit: Size = 5,
 ) -> List<Suggestion> {
+  // The other claims would hold for a lookup that crashed or hung.
+  claim never panics
+  claim terminates
+
   claim result.size <= limit
   claim every found in result { @has(found.pair) and found.score >= min_score }
   claim every found in result { is_faithful(found, sentence) }
@@ -228,7 +234,7 @@ pub fn Memory.suggest(
 }
 
 // A stored pair that's close enough to be suggested.
-type Candidate { position: Size, fit: Fit, added_at: Int }
+type Candidate { position: Size, fit: Fit, added_at: Int } where added_at >= 0
 
 fn Memory.candidates(
   self,
