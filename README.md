@@ -73,10 +73,10 @@ These hold for every call that returns, at any length of sentence. The proofs re
 
 **Storing**
 - `add` keeps the pair and its context as the latest addition, and `remove` forgets the pair. Neither changes any other pair or its contexts, and `add` keeps the pair's earlier ones.
-- `entries()` has every stored pair with each of its contexts, and nothing else. A memory that's rebuilt from a saved list of entries has just those.
+- `entries()` has every stored pair with each of its contexts, once each and oldest first, and nothing else. That list is what's saved. A memory that's rebuilt from such a list has just those entries, dated in its order.
 
 ## What's only tested
-- That `entries()` is oldest first with no repeats, that its JSON and bytes read back, and so that a saved memory gives the same suggestions.
+- That the list's JSON and bytes read back, and that a saved memory then gives the same suggestions.
 - `size()`, and the functions that make tokens.
 - That calls other than `suggest`, `remove` and `entries` don't panic.
 - Which of several equally cheap ways of lining up two sentences the marks show. That never changes the target.

@@ -82,6 +82,12 @@ spec fn Memory.added_at(self, pair: Pair, context: Context) -> Int? {
   if @pairs.get(pair) is some(details) { details.added_at.get(context) } else { none }
 }
 
+spec fn Memory.is_no_newer(self, entry: Entry, other: Entry) -> Bool {
+  @added_at(entry.pair, entry.context) is some(date)
+    and @added_at(other.pair, other.context) is some(other_date)
+    and date <= other_date
+}
+
 // Stores a pair. One that's already there isn't stored twice, but it gains this context.
 pub fn Memory.add(edit self, pair: Pair, context: Context = Context {}) {
   claim every other: Pair { @has(other) == (other == pair or (old self).has(other)) }
@@ -130,16 +136,47 @@ pub fn Memory.entries(self) -> List<Entry> {
     every context, _ in details.added_at { result.has(Entry { pair, context }) }
   }
 
+  claim result.all_distinct(entry => entry)
+  claim every j in 0..result.size {
+    every i in 0..j { @is_no_newer(result[i], result[j]) }
+  }
+
   var dated = List<(Int, Entry)>()
   for pair, details in @pairs {
     invariant every done, its in @pairs { _rest.has(done) or its.is_listed(done, dated) }
+    invariant every one in dated { @added_at(one.1.pair, one.1.context) == one.0 }
+    invariant every one in dated { not _rest.has(one.1.pair) }
+    invariant dated.all_distinct(one => one.1)
 
-    for context, added_at in details.added_at { dated.push((added_at, Entry { pair, context })) }
+    spec before = dated
+    for context, added_at in details.added_at {
+      invariant every one in before { dated.has(one) }
+      invariant every one in dated { @added_at(one.1.pair, one.1.context) == one.0 }
+      invariant every one in dated {
+        before.has(one) or (one.1.pair == pair and not _rest.has(one.1.context))
+      }
+
+      invariant dated.all_distinct(one => one.1)
+
+      dated.push((added_at, Entry { pair, context }))
+    }
   }
 
   dated.sort_by_int(((added_at, _)) => added_at)
   var entries = List<Entry>()
-  for (_, entry) in take dated { entries.push(entry) }
+  spec sorted = dated
+  prove sorted.all_distinct(one => one.1)
+  prove every one in sorted { @added_at(one.1.pair, one.1.context) == one.0 }
+  prove every j in 0..sorted.size {
+    every i in 0..j { sorted[i].0 <= sorted[j].0 }
+  }
+
+  for (_, entry) in take dated {
+    invariant every k in 0..entries.size { entries[k] == sorted[k].1 }
+
+    entries.push(entry)
+  }
+
   entries
 }
 
@@ -147,11 +184,22 @@ pub fn Memory.entries(self) -> List<Entry> {
 pub Memory is Json, Bytes
 
 pub Memory is StandIn {
-  fn stand_in(self) -> List<Entry> { @entries() }
+  fn stand_in(self) -> List<Entry> {
+    claim result == @entries()
+
+    @entries()
+  }
 
   fn from_stand_in(take entries: List<Entry>) -> Memory? {
     claim result is some(restored) and every entry: Entry {
       (restored.added_at(entry.pair, entry.context) is not none) == (old entries).has(entry)
+    }
+
+    // Each is dated by its last place in the list, so a correction still wins its ties.
+    claim result is some(restored) and every at, entry in old entries {
+      restored.added_at(entry.pair, entry.context) is some(date)
+        and date >= at
+        and (old entries).get(date) == entry
     }
 
     var memory = Memory.new()

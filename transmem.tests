@@ -282,6 +282,29 @@ test "a memory that's saved and read back gives the same suggestions" (
     == memory.suggest(built(asked), context_of(sides), 0, 99)
 }
 
+fn check_round_trips(memory: Memory) {
+  expect json.decode<Memory>(json.encode(memory)).entries() == memory.entries()
+  expect bytes.try_decode<Memory>(bytes.encode(memory))?.entries() == memory.entries()
+}
+
+test "tokens with any text are saved and read back" (entry: Entry) {
+  var memory = Memory.new()
+  memory.add(Pair { source: [word("")], target: [tag("<a b=\"\\\u{0}\u{feff}\u{1f600}\">")] })
+  memory.add(entry.pair, entry.context)
+  check_round_trips(memory)
+}
+
+test "so are thousands of pairs, and thousands of contexts of one pair" {
+  var memory = Memory.new()
+  for n in 0..3000 {
+    memory.add(pair("box {n}", "Kiste {n}"))
+    memory.add(pair("ok", "gut"), between("box {n}", ""))
+  }
+
+  expect memory.entries().size == 6000
+  check_round_trips(memory)
+}
+
 test "the entries are each addition that's still stored, oldest first" (steps: Steps) {
   (memory, rows) = after_steps(steps)
   var expected = List<Entry>()
