@@ -72,12 +72,12 @@ These hold for every call that returns, at any length of sentence. The proofs re
 - A `:changed` mark has two different tokens, and gives the first reason that applies. `differences()` and `needs_human()` count just the `:changed`, `:removed` and `:added` marks.
 
 **Storing**
-- `add` keeps the pair and its context as the latest addition, and `remove` forgets the pair. Neither changes any other pair or its contexts, and `add` keeps the pair's earlier ones.
+- `add` keeps the pair and its context as the latest addition, and `remove` forgets the pair. Neither changes any other pair or its contexts, and `add` keeps the pair's earlier ones. `size()` starts at 0, and counts each pair that's gained or lost.
 - `entries()` has every stored pair with each of its contexts, once each and oldest first, and nothing else. That list is what's saved. A memory that's rebuilt from such a list has just those entries, dated in its order.
 
 ## What's only tested
 - That the list's JSON and bytes read back, and that a saved memory then gives the same suggestions.
-- `size()`, and the functions that make tokens.
+- The functions that make tokens.
 - That calls other than `suggest`, `remove` and `entries` don't panic.
 - Which of several equally cheap ways of lining up two sentences the marks show. That never changes the target.
 - That the quick filter's bound is high enough to be useful, on a few examples. A low one would only make lookups slower.

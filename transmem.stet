@@ -68,6 +68,7 @@ pub type Memory { pairs: Map<Pair, Details>, additions: Int }
 
 pub fn Memory.new() -> Memory {
   claim every pair: Pair { not result.has(pair) }
+  claim result.size() == 0
 
   Memory { pairs: Map(), additions: 0 }
 }
@@ -91,6 +92,7 @@ spec fn Memory.is_no_newer(self, entry: Entry, other: Entry) -> Bool {
 // Stores a pair. One that's already there isn't stored twice, but it gains this context.
 pub fn Memory.add(edit self, pair: Pair, context: Context = Context {}) {
   claim every other: Pair { @has(other) == (other == pair or (old self).has(other)) }
+  claim @size() == (old self).size() + Int(not (old self).has(pair))
 
   // The context is kept as the latest addition, and no other is gained, lost or redated.
   claim @added_at(pair, context) == old @additions
@@ -114,6 +116,7 @@ pub fn Memory.remove(edit self, pair: Pair) -> Bool {
   claim never panics
   claim result == (old self).has(pair)
   claim every other: Pair { @has(other) == (other != pair and (old self).has(other)) }
+  claim @size() == (old self).size() - Int(result)
 
   // The other pairs keep their contexts.
   claim every other: Entry {
