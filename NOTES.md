@@ -1,6 +1,9 @@
 # Notes
 
 ## Open questions about the spec
+- **Should a value be replaced if the translator converted values?** We take a token of the same kind and text as the counterpart. So with "from floor 2 to floor 3" stored as "vom 1 zum 2 Stock", changing the 2 to 5 gives "vom 1 zum 5 Stock", and "5 Meilen (8 km)" becomes "7 Meilen (8 km)". Both are wrong, and nothing is marked. We could instead leave all of a kind's values for a person whenever the target has one that the source lacks. That would also stop good replacements, such as the 9 in "9 to 5" stored as "9 bis 17".
+- **Should tags be replaced as pairs?** The spec gives tags no syntax, so each is replaced by itself. If an opening tag is replaced and its closing tag is ambiguous, they don't match until a person deals with the mark. If the target reordered its tags and the new sentence nests them differently, they come out in the wrong order with no mark: `<b> red </b> wooden <i> box </i>` stored as `<i> boîte </i> en bois <b> rouge </b>`, and asked as `<b> red <i> wooden </i> box </b>`, gives `</i> boîte </b> en bois <b> rouge <i>`. To prevent both, callers would have to say which tag closes which.
+- **Is an empty target a translation?** We accept it, since a sentence may be left out on purpose. So an untranslated sentence that's stored by mistake scores 100 and needs nobody, and wins a tie against an earlier translation. `add` could refuse it instead.
 - **Is a repeated value unambiguous if every copy changes alike?** "5 of 5" becoming "7 of 7" has only one sensible result, but neither 5 has a counterpart of its own. We take the safer reading, and leave both for a person.
 - **Can the bonus for surroundings reorder sources that aren't identical?** The spec gives a bonus, and also says that surroundings break ties between identical sources. We do both: the bonus adds points to a close source, but never enough for a perfect score.
 - **Should a value be found in the target when it's spelled differently there,** as "1,000" and "1.000" are? The package knows no language's formats, so we don't guess. It's left for a person.
@@ -8,7 +11,7 @@
 ## Rules that must always hold
 1. A perfect score means that the source is identical to my sentence, and an identical source always gets one.
 2. Among identical sources, the one whose surroundings match best comes first.
-3. A value is replaced only when there's no doubt which token of the target it is, or what it became.
+3. A value is replaced only when it's the one token of its kind and text in the old source and in the target, and there's no doubt what it became.
 4. Every other token of the old target comes back untouched, in its place.
 5. Every difference between the old source and my sentence is either carried over or marked for a person.
 6. I get the best matches that are stored, best first. None is missed.
@@ -17,7 +20,6 @@
 - Tokens are compared byte for byte. Case, punctuation and Unicode forms all count, and the word "May" isn't the name "May".
 - A token that moved is counted as edits, and isn't recognized as a move.
 - A removed value stays in the target, and an added one isn't put there. Both are marked.
-- Opening and closing tags are replaced separately. If an opening tag is replaced and its closing tag is ambiguous, they don't match until a person deals with the mark.
 - A pair with several contexts is judged by the one that matches best. Sides from different contexts aren't combined. In a tie, its date is the latest that it was added with such a context, so using it elsewhere doesn't undo a correction made here.
 - The bonus counts toward `min_score`.
 - Empty sources, targets and sentences are accepted, and two empty sentences are identical.

@@ -54,6 +54,8 @@ A value is replaced only if all of these hold. Otherwise the old target keeps it
 
 The new value is copied as it's written. The package knows no grammar or number formats, so a plural or a case ending may need to change even when nothing is marked. If your languages write numbers differently, store them in one neutral form and format them afterward.
 
+Only mark a target's token as a value if it's copied from the source and nothing else depends on it. If the translator converted a number, as for a floor or a unit, store the target's numbers as words, and any change to them is marked. Otherwise the wrong one may be replaced, or a stale one kept, with no mark. Nor does the package know which tag closes which, so check the markup of a target whose tags were replaced.
+
 ## What's proved
 These hold for every call that returns, at any length of sentence. The proofs rely on the claims of Stet's standard library and its xxh package. The longer arguments are in proofs/.
 

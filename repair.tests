@@ -54,6 +54,14 @@ test "a value that the target spells another way is left alone" {
   expect reuse("ask @Ann", "frag Ann", "ask @Bo") == "frag Ann [Ann: missing_from_target]"
 }
 
+test "a converted number that's stored as a word is left for a person" {
+  source = sentence("from floor 2 to floor 3")
+  target = sentence("vom 1 zum 2 Stock").map(token => Token { ..token, kind: :word })
+  marks = marks_for(source, target, sentence("from floor 5 to floor 3"))
+  expect repaired(target, marks) == target
+  expect marks[2] is :changed(_, _, :missing_from_target)
+}
+
 test "a word that's spelled like a name isn't its counterpart" {
   expect reuse("ask @May", "im May @May fragen", "ask @Bo") == "im May @Bo fragen"
 }

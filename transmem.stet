@@ -38,7 +38,8 @@ pub data Suggestion {
   marks: List<Mark>,    // These cover the pair's source and the new sentence, both in order.
 }
 
-// The marks for what wasn't carried over. If there are none, the target accounts for every change.
+// The marks for what wasn't carried over. If there are none, each changed value is in the target,
+// though its grammar or its markup may no longer fit.
 pub fn Suggestion.differences(self) -> List<Mark> {
   claim result == @marks.filter(mark => not (mark is :same(_) | :replaced(_, _, _)))
 
