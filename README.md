@@ -81,6 +81,7 @@ These hold for every call that returns, at any length of sentence. The proofs re
 - That the list's JSON and bytes read back, and that a saved memory then gives the same suggestions.
 - The functions that make tokens.
 - That calls other than `suggest`, `remove` and `entries` don't panic.
+- How much memory a lookup takes, on texts of a few thousand tokens.
 - Which of several equally cheap ways of lining up two sentences the marks show. That never changes the target.
 - That the quick filter's bound is high enough to be useful, on a few examples. A low one would only make lookups slower.
 
