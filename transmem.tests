@@ -55,6 +55,51 @@ test "each kind of difference needs a person, and a replacement doesn't" {
   ]
 }
 
+// Asks a memory of one pair. Returns the score and the target, and then each mark that isn't :same.
+fn lookup(stored: Pair, asked: Str) -> List<Text> {
+  var memory = Memory.new()
+  memory.add(stored)
+  found = memory.suggest(sentence(asked))
+  var lines = listed(found)
+  for mark in found[0].marks {
+    match mark {
+      :same(_) => {}
+      :replaced(a, b, _) => lines.push("{a.text} to {b.text}: replaced")
+      :changed(a, b, reason) => lines.push("{a.text} to {b.text}: {reason.name}")
+      :removed(token) => lines.push("{token.text}: removed")
+      :added(token) => lines.push("{token.text}: added")
+    }
+  }
+
+  if not found[0].needs_human() { lines.push("needs nobody") }
+  lines
+}
+
+test "floors that the translator renumbered are left for a person" {
+  floors = pair("from floor 2 to floor 3", "vom 1 zum 2 Stock")
+  expect lookup(floors, "from floor 5 to floor 3")
+    == ["95 vom 1 zum 2 Stock", "2 to 5: converted_numbers"]
+  expect lookup(floors, "from floor 2 to floor 6")
+    == ["95 vom 1 zum 2 Stock", "3 to 6: missing_from_target"]
+}
+
+test "a converted unit holds back the numbers, but not a name or a perfect match" {
+  miles = pair("@Ann ran 5 miles", "@Ann lief 5 Meilen ( 8 km )")
+  expect lookup(miles, "@Bo ran 7 miles")
+    == ["87 @Bo lief 5 Meilen ( 8 km )", "Ann to Bo: replaced", "5 to 7: converted_numbers"]
+  expect lookup(miles, "@Ann ran 5 miles") == ["100 @Ann lief 5 Meilen ( 8 km )", "needs nobody"]
+}
+
+test "a number that only the source has holds nothing back" {
+  expect lookup(pair("pick 1 of 3 files", "eine von 3 Dateien wählen"), "pick 1 of 4 files")
+    == ["95 eine von 4 Dateien wählen", "3 to 4: replaced", "needs nobody"]
+}
+
+test "a name that only the target has holds nothing back" {
+  expect lookup(pair("@Ann flew to @Munich", "@Ann flog nach @München"), "@Bo flew to @Munich")
+    == ["93 @Bo flog nach @München", "Ann to Bo: replaced", "needs nobody"]
+}
+
 fn count_found(min_score: Score, limit: Size) -> Int {
   shipping().suggest(sentence("send 7 big boxes"), Context {}, min_score, limit).size
 }
