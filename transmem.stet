@@ -267,6 +267,9 @@ pub fn Memory.suggest(
     if found.score == 100 { is_as_stored(found) }
   }
 
+  // Nobody is handed a target whose numbers are only partly converted.
+  claim every found in result { keeps_converted_numbers(found) }
+
   var candidates = @candidates(sentence, context, min_score)
   candidates.sort_by(candidate => (candidate.fit.sort_key(), -candidate.added_at))
   prove every candidate in candidates { @is_measured(candidate, sentence, context) }
@@ -351,6 +354,7 @@ fn suggestion(pair: Pair, fit: Fit, sentence: [Token]) -> Suggestion {
   proved require fit.score == ranking.stated_score(pair.source, sentence, fit.matching_sides)
   claim is_faithful(result, sentence)
   claim if result.score == 100 { is_as_stored(result) }
+  claim keeps_converted_numbers(result)
   claim result.pair == pair
   claim result.score == fit.score and result.matching_sides == fit.matching_sides
 
@@ -373,6 +377,18 @@ spec fn is_faithful(found: Suggestion, sentence: [Token]) -> Bool {
 
 spec fn is_as_stored(found: Suggestion) -> Bool {
   found.target == found.pair.target and every mark in found.marks { mark is :same(_) }
+}
+
+// If the old target has a number that its source doesn't, its numbers come back as they were, and
+// no change to a number is passed off as done.
+spec fn keeps_converted_numbers(found: Suggestion) -> Bool {
+  old_numbers = found.pair.target.filter(token => token.kind == :number)
+  if every token in old_numbers { found.pair.source.has(token) } { return true }
+  found.target.filter(token => token.kind == :number) == old_numbers and every mark in found.marks {
+    if mark is :replaced(earlier, current, _) {
+      earlier.kind != :number and current.kind != :number
+    }
+  }
 }
 
 spec fn may_precede(first: Suggestion, second: Suggestion) -> Bool {
