@@ -51,10 +51,15 @@ A value is replaced only if all of these hold. Otherwise the old target keeps it
 - It changed to a value of the same kind.
 - Every cheapest way of lining up the two sentences pairs it with that new value.
 - The old source has it exactly once, and so does the old target, with the same kind and text.
+- If it's a number, the old target has no number that the old source lacks. Otherwise no number is replaced, and the reason is `converted_numbers`. A number that only the source has, such as one that was spelled out, holds nothing back.
 
 The new value is copied as it's written. The package knows no grammar or number formats, so a plural or a case ending may need to change even when nothing is marked. If your languages write numbers differently, store them in one neutral form and format them afterward.
 
-Only mark a target's token as a value if it's copied from the source and nothing else depends on it. If the translator converted a number, as for a floor or a unit, store the target's numbers as words, and any change to them is marked. Otherwise the wrong one may be replaced, or a stale one kept, with no mark. Nor does the package know which tag closes which, so check the markup of a target whose tags were replaced.
+Only mark a target's token as a value if it's copied from the source and nothing else depends on it. The package doesn't know which tag closes which, so check the markup of a target whose tags were replaced.
+
+The rule for numbers can't always be right:
+- Some good replacements are left for a person, such as the 9 in "9 to 5" stored as "9 bis 17".
+- A conversion that brings in no new number isn't noticed. With "from floor 1 to floor 2" stored as "vom Erdgeschoss zum 1 Stock", changing the 1 replaces the wrong floor, with no mark. If you know of a conversion, store the target's numbers as words, and any change to them is marked.
 
 ## What's proved
 These hold for every call that returns, at any length of sentence. The proofs rely on the claims of Stet's standard library and its xxh package. The longer arguments are in proofs/.
@@ -69,7 +74,8 @@ These hold for every call that returns, at any length of sentence. The proofs re
 
 **Replacing and marking**
 - Both the old source and the new sentence can be read back from the marks, so no difference is left out. The marks' edits add up to the least possible cost.
-- A value is replaced exactly when the three conditions above hold, and the target then has the new value in the old one's place.
+- A value is replaced exactly when the four conditions above hold, and the target then has the new value in the old one's place.
+- If the old target has a number that its source doesn't, its numbers come back as they were, and every change to a number is left for a person.
 - Every other target token is untouched and in its place. A perfect match has the stored target and only `:same` marks.
 - A `:changed` mark has two different tokens, and gives the first reason that applies. `differences()` and `needs_human()` count just the `:changed`, `:removed` and `:added` marks.
 

@@ -91,12 +91,17 @@ pub fn repaired(source: [Token], target: [Token], sentence: [Token]) -> List<Tok
     is_alone =
       source.count(other => other == token) == 1 and target.count(other => other == token) == 1
     if token.kind == :word or not is_alone { return token }
+    if token.kind == :number and is_converted(source, target) { return token }
     for (i, j) in pairings {
       if source[i] == token and sentence[j].kind == token.kind { return sentence[j] }
     }
 
     token
   })
+}
+
+fn is_converted(source: [Token], target: [Token]) -> Bool {
+  not target.all(token => token.kind != :number or source.has(token))
 }
 
 // The marks that go with a script's pairings. The rules don't say which of the cheapest scripts is
@@ -131,6 +136,7 @@ fn pairing_mark(a: Token, b: Token, is_certain: Bool, source: [Token], target: [
     :repeated_in_source => source.count(token => token == a) > 1
     :missing_from_target => in_target == 0
     :repeated_in_target => in_target > 1
+    :converted_numbers => a.kind == :number and is_converted(source, target)
   })
 
   if doubts.first() is some(reason) { return :changed(a, b, reason) }

@@ -4,7 +4,7 @@ part proofs/repair
 
 import ./alignment { Step }
 import ./edits { least_cost, stated_change, stated_gap }
-import ./tokens { Token }
+import ./tokens { Kind, Token }
 
 // What became of one token of the old source, of the new sentence, or of one from each.
 pub type Mark =
@@ -21,6 +21,7 @@ pub table Reason      | description: Str {
   repeated_in_source  | "the old source has that value more than once"
   missing_from_target | "the old target doesn't have that value"
   repeated_in_target  | "the old target has that value more than once"
+  converted_numbers   | "the old target has a number that the old source doesn't"
 }
 
 pub fn Mark.needs_human(self) -> Bool {
@@ -38,6 +39,20 @@ pub fn marks_for(source: [Token], target: [Token], sentence: [Token]) -> List<Ma
   claim every mark in result { is_safe(mark, source, target) }
   claim follow_the_rules(result, source, target, sentence)
 
+  var marks = marks_one_by_one(source, target, sentence)
+  spec proposed = marks
+  if has_converted_numbers(source, target) { hold_back(edit marks, :number, :converted_numbers) }
+
+  proof holding_back_keeps_the_edits(proposed, marks, source, sentence)
+  marks
+}
+
+// Judges each change by itself, whatever becomes of the others.
+fn marks_one_by_one(source: [Token], target: [Token], sentence: [Token]) -> List<Mark> {
+  claim covers(result, source, sentence)
+  claim every mark in result { is_safe(mark, source, target) }
+  claim are_right(result, Doubts {}, source, target, sentence)
+
   steps = alignment.align(source, sentence)
   var marks = List<Mark>()
   for at, step in steps {
@@ -45,7 +60,7 @@ pub fn marks_for(source: [Token], target: [Token], sentence: [Token]) -> List<Ma
     invariant marks.flat_map(current_part) == steps[..at].flat_map(alignment.current_part)
     invariant marks.sum(mark_cost) == steps[..at].sum(alignment.step_cost)
     invariant every k in 0..marks.size {
-      is_right(marks[k], is_certain_after(marks[..k], source, sentence), source, target)
+      is_right(marks[k], is_certain_after(marks[..k], source, sentence), Doubts {}, source, target)
     }
 
     marks.push(mark_for(step, source, target))
@@ -71,7 +86,7 @@ fn mark_pairing(
   target: [Token],
 ) -> Mark {
   claim is_safe(result, source, target)
-  claim if source.has(earlier) { is_right(result, is_certain, source, target) }
+  claim if source.has(earlier) { is_right(result, is_certain, Doubts {}, source, target) }
   claim (result is :replaced(_, _, _))
     == (is_certain and earlier != current and is_unambiguous(earlier, current, source, target))
 
@@ -88,6 +103,31 @@ fn mark_pairing(
   }
 
   :replaced(earlier, current, target_at)
+}
+
+// A number that only the target has was probably worked out from one of the source's, as for a
+// floor or a unit. It would go stale if that one changed, and any that do match may do so by
+// chance.
+fn has_converted_numbers(source: [Token], target: [Token]) -> Bool {
+  claim result == has_new_number(source, target)
+
+  numbers = Set.of(source.filter(token => token.kind == :number))
+  target.any(token => token.kind == :number and not numbers.has(token))
+}
+
+// Leaves every replacement of this kind of value for a person.
+fn hold_back(edit marks: List<Mark>, kind: Kind, reason: Reason) {
+  claim marks.size == (old marks).size
+  claim every at, mark in old marks {
+    marks[at]
+      == if mark is :replaced(a, b, _) and a.kind == kind { :changed(a, b, reason) } else { mark }
+  }
+
+  for edit mark in marks {
+    if mark is :replaced(earlier, current, _) and earlier.kind == kind {
+      mark = :changed(earlier, current, reason)
+    }
+  }
 }
 
 // Returns the target with the marks' replacements made. Their positions were all found in the old
@@ -126,16 +166,34 @@ spec fn current_part(mark: Mark) -> [Token] {
   }
 }
 
-// The marks are a cheapest way of editing the source into the sentence, and each is the right one
-// for its tokens.
+// What holds back a whole kind of value.
+spec data Doubts { converted_numbers: Bool = false }
+
 pub spec fn follow_the_rules(
   marks: [Mark],
   source: [Token],
   target: [Token],
   sentence: [Token],
 ) -> Bool {
+  doubts = Doubts { converted_numbers: has_new_number(source, target) }
+  are_right(marks, doubts, source, target, sentence)
+}
+
+spec fn has_new_number(source: [Token], target: [Token]) -> Bool {
+  any token in target { token.kind == :number and not source.has(token) }
+}
+
+// The marks are a cheapest way of editing the source into the sentence, and each is the right one
+// for its tokens.
+spec fn are_right(
+  marks: [Mark],
+  doubts: Doubts,
+  source: [Token],
+  target: [Token],
+  sentence: [Token],
+) -> Bool {
   marks.sum(mark_cost) == least_cost(source, sentence, 0, 0) and every at in 0..marks.size {
-    is_right(marks[at], is_certain_after(marks[..at], source, sentence), source, target)
+    is_right(marks[at], is_certain_after(marks[..at], source, sentence), doubts, source, target)
   }
 }
 
@@ -155,10 +213,17 @@ spec fn is_certain_after(marks: [Mark], source: [Token], sentence: [Token]) -> B
 }
 
 // A change is carried over exactly when there's no reason not to, and otherwise gives the first.
-spec fn is_right(mark: Mark, is_certain: Bool, source: [Token], target: [Token]) -> Bool {
+spec fn is_right(
+  mark: Mark,
+  is_certain: Bool,
+  doubts: Doubts,
+  source: [Token],
+  target: [Token],
+) -> Bool {
   match mark {
-    :replaced(a, b, _) => a != b and first_reason(a, b, is_certain, source, target) is none
-    :changed(a, b, reason) => a != b and first_reason(a, b, is_certain, source, target) == reason
+    :replaced(a, b, _) => a != b and first_reason(a, b, is_certain, doubts, source, target) is none
+    :changed(a, b, reason) =>
+      a != b and first_reason(a, b, is_certain, doubts, source, target) == reason
     :same(_) | :removed(_) | :added(_) => true
   }
 }
@@ -167,6 +232,7 @@ spec fn first_reason(
   earlier: Token,
   current: Token,
   is_certain: Bool,
+  doubts: Doubts,
   source: [Token],
   target: [Token],
 ) -> Reason? {
@@ -175,6 +241,7 @@ spec fn first_reason(
   if source.count(token => token == earlier) > 1 { return :repeated_in_source }
   if not target.has(earlier) { return :missing_from_target }
   if target.count(token => token == earlier) > 1 { return :repeated_in_target }
+  if earlier.kind == :number and doubts.converted_numbers { return :converted_numbers }
   none
 }
 

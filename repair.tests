@@ -62,6 +62,22 @@ test "a converted number that's stored as a word is left for a person" {
   expect marks[2] is :changed(_, _, :missing_from_target)
 }
 
+test "one converted number holds back every number, and no other kind of value" {
+  expect reuse("<b> 2 laps of 5 miles", "<b> 2 Runden zu 5 Meilen 8 km", "<i> 3 laps of 7 miles")
+    == "<i> 2 Runden zu 5 Meilen 8 km [2: converted_numbers] [5: converted_numbers]"
+}
+
+test "a number is converted unless the old source has it as a number" {
+  expect reuse("9 to 5", "9 bis 17", "17 to 5") == "9 bis 17 [9: converted_numbers]"
+  expect reuse("5 on @8", "5 auf 8", "7 on @8") == "5 auf 8 [5: converted_numbers]"
+  expect reuse("5 on 8", "5 auf 8 , ja 8", "7 on 8") == "7 auf 8 , ja 8"
+}
+
+test "a conversion that brings in no new number isn't noticed, as README.md warns" {
+  expect reuse("from floor 1 to floor 2", "vom Erdgeschoss zum 1 Stock", "from floor 5 to floor 2")
+    == "vom Erdgeschoss zum 5 Stock"
+}
+
 test "a word that's spelled like a name isn't its counterpart" {
   expect reuse("ask @May", "im May @May fragen", "ask @Bo") == "im May @Bo fragen"
 }
@@ -80,6 +96,7 @@ test "if several reasons apply, the first is given" {
   expect reuse("go go", "los", "go stop") == "los [go: wording]"
   expect reuse("5 or 5", "fünf", "5 or 7 8") == "fünf [5: unclear_pairing] [+8]"
   expect reuse("5 or 5", "fünf", "5 or 7") == "fünf [5: repeated_in_source]"
+  expect reuse("pay 5", "5 , ja 5 , also 8", "pay 7") == "5 , ja 5 , also 8 [5: repeated_in_target]"
 }
 
 fn check_against_model(source: [Token], target: [Token], current: [Token]) {

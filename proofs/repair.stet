@@ -44,3 +44,32 @@ pub proof fn identical_sentences_have_no_differences(
 
   prove every mark in marks { mark_cost(mark) >= 0 }
 }
+
+// Marks that differ only in what's held back line the sentences up in the same way.
+proof fn holding_back_keeps_the_edits(
+  before: [Mark],
+  after: [Mark],
+  source: [Token],
+  sentence: [Token],
+) {
+  require after.size == before.size
+  require every at in 0..before.size { is_same_edit(before[at], after[at]) }
+  claim covers(after, source, sentence) == covers(before, source, sentence)
+  claim after.sum(mark_cost) == before.sum(mark_cost)
+  claim every at in 0..before.size {
+    is_certain_after(after[..at], source, sentence)
+      == is_certain_after(before[..at], source, sentence)
+  } by {
+    flat_map_same(before[..at], earlier_part, after[..at], earlier_part)
+    flat_map_same(before[..at], current_part, after[..at], current_part)
+  }
+
+  flat_map_same(before, earlier_part, after, earlier_part)
+  flat_map_same(before, current_part, after, current_part)
+}
+
+spec fn is_same_edit(a: Mark, b: Mark) -> Bool {
+  earlier_part(a) == earlier_part(b)
+    and current_part(a) == current_part(b)
+    and mark_cost(a) == mark_cost(b)
+}
