@@ -100,6 +100,47 @@ test "a name that only the target has holds nothing back" {
     == ["93 @Bo flog nach @München", "Ann to Bo: replaced", "needs nobody"]
 }
 
+test "tags that would come out in the wrong order are left for a person" {
+  reordered = pair("<b> red </b> wooden <i> box </i>", "<i> boîte </i> en bois <b> rouge </b>")
+  expect lookup(reordered, "<b> red <i> wooden </i> box </b>") == [
+    "89 <i> boîte </i> en bois <b> rouge </b>",
+    "</b> to <i>: tags_differ",
+    "<i> to </i>: tags_differ",
+    "</i> to </b>: tags_differ",
+  ]
+}
+
+test "an opening tag isn't replaced without its closing tag, but a number still is" {
+  links =
+    pair("see <a1> help </a> or <a2> page 4 </a>", "siehe <a1> Hilfe </a> oder <a2> Seite 4 </a>")
+  expect lookup(links, "see <b> help </b> or <a2> page 9 </a>") == [
+    "91 siehe <a1> Hilfe </a> oder <a2> Seite 9 </a>",
+    "<a1> to <b>: tags_differ",
+    "</a> to </b>: repeated_in_source",
+    "4 to 9: replaced",
+  ]
+
+  expect lookup(links, "see <a3> help </a> or <a2> page 4 </a>")
+    == ["97 siehe <a3> Hilfe </a> oder <a2> Seite 4 </a>", "<a1> to <a3>: replaced", "needs nobody"]
+}
+
+test "tags are replaced only if the target then has all of the sentence's" {
+  button = pair("click <b> Save </b> now", "jetzt <b> Speichern </b> klicken")
+  expect lookup(button, "click <i> Save </i> now") == [
+    "90 jetzt <i> Speichern </i> klicken",
+    "<b> to <i>: replaced",
+    "</b> to </i>: replaced",
+    "needs nobody",
+  ]
+
+  expect lookup(button, "click <i> Save </i> now <br>") == [
+    "83 jetzt <b> Speichern </b> klicken",
+    "<b> to <i>: tags_differ",
+    "</b> to </i>: tags_differ",
+    "<br>: added",
+  ]
+}
+
 fn count_found(min_score: Score, limit: Size) -> Int {
   shipping().suggest(sentence("send 7 big boxes"), Context {}, min_score, limit).size
 }
