@@ -270,6 +270,9 @@ pub fn Memory.suggest(
   // Nobody is handed a target whose numbers are only partly converted.
   claim every found in result { keeps_converted_numbers(found) }
 
+  // Nor markup that neither they nor the translator wrote.
+  claim every found in result { has_whole_markup(found, sentence) }
+
   var candidates = @candidates(sentence, context, min_score)
   candidates.sort_by(candidate => (candidate.fit.sort_key(), -candidate.added_at))
   prove every candidate in candidates { @is_measured(candidate, sentence, context) }
@@ -355,6 +358,7 @@ fn suggestion(pair: Pair, fit: Fit, sentence: [Token]) -> Suggestion {
   claim is_faithful(result, sentence)
   claim if result.score == 100 { is_as_stored(result) }
   claim keeps_converted_numbers(result)
+  claim has_whole_markup(result, sentence)
   claim result.pair == pair
   claim result.score == fit.score and result.matching_sides == fit.matching_sides
 
@@ -389,6 +393,13 @@ spec fn keeps_converted_numbers(found: Suggestion) -> Bool {
       earlier.kind != :number and current.kind != :number
     }
   }
+}
+
+// The tags, read in order, are either exactly the stored target's or exactly the sentence's.
+spec fn has_whole_markup(found: Suggestion, sentence: [Token]) -> Bool {
+  tags = found.target.filter(token => token.kind == :tag)
+  tags == found.pair.target.filter(token => token.kind == :tag)
+    or tags == sentence.filter(token => token.kind == :tag)
 }
 
 spec fn may_precede(first: Suggestion, second: Suggestion) -> Bool {
