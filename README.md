@@ -52,13 +52,16 @@ A value is replaced only if all of these hold. Otherwise the old target keeps it
 - Every cheapest way of lining up the two sentences pairs it with that new value.
 - The old source has it exactly once, and so does the old target, with the same kind and text.
 - If it's a number, the old target has no number that the old source lacks. Otherwise no number is replaced, and the reason is `converted_numbers`. A number that only the source has, such as one that was spelled out, holds nothing back.
+- If it's a tag, making every tag replacement that the first three conditions allow would leave the target with exactly the new sentence's tags, in the same order. Otherwise no tag is replaced, and the reason is `tags_differ`.
+
+Each of the last two holds back its own kind of value alone, and its reason is only given for a change that meets the first three.
 
 The new value is copied as it's written. The package knows no grammar or number formats, so a plural or a case ending may need to change even when nothing is marked. If your languages write numbers differently, store them in one neutral form and format them afterward.
 
-Only mark a target's token as a value if it's copied from the source and nothing else depends on it. The package doesn't know which tag closes which, so check the markup of a target whose tags were replaced.
+Only mark a target's token as a value if it's copied from the source and nothing else depends on it. Tags have no syntax, so the package doesn't check that your sentence's or a stored target's are well formed.
 
-The rule for numbers can't always be right:
-- Some good replacements are left for a person, such as the 9 in "9 to 5" stored as "9 bis 17".
+The rules for numbers and tags can't always be right:
+- Some good replacements are left for a person, such as the 9 in "9 to 5" stored as "9 bis 17", or a tag in a target that reorders its tags.
 - A conversion that brings in no new number isn't noticed. With "from floor 1 to floor 2" stored as "vom Erdgeschoss zum 1 Stock", changing the 1 replaces the wrong floor, with no mark. If you know of a conversion, store the target's numbers as words, and any change to them is marked.
 
 ## What's proved
@@ -74,8 +77,9 @@ These hold for every call that returns, at any length of sentence. The proofs re
 
 **Replacing and marking**
 - Both the old source and the new sentence can be read back from the marks, so no difference is left out. The marks' edits add up to the least possible cost.
-- A value is replaced exactly when the four conditions above hold, and the target then has the new value in the old one's place.
+- A value is replaced exactly when the five conditions above hold, and the target then has the new value in the old one's place.
 - If the old target has a number that its source doesn't, its numbers come back as they were, and every change to a number is left for a person.
+- A suggestion's tags, read in order, are either exactly the stored target's or exactly the sentence's.
 - Every other target token is untouched and in its place. A perfect match has the stored target and only `:same` marks.
 - A `:changed` mark has two different tokens, and gives the first reason that applies. `differences()` and `needs_human()` count just the `:changed`, `:removed` and `:added` marks.
 

@@ -84,14 +84,29 @@ test "the consensus is what trying every script finds" (earlier: Short, current:
   expect consensus(a, b).pairings == certain_pairings(a, b)
 }
 
-// Decides for each token of the target by itself whether it's replaced.
+// Replaces all that it can, and then puts back each kind of value that's in doubt.
 pub fn repaired(source: [Token], target: [Token], sentence: [Token]) -> List<Token> {
-  pairings = consensus(source, sentence).pairings
+  var tokens = each_replaced(source, target, sentence, consensus(source, sentence).pairings)
+  keeps_tags = tags_differ(tokens, sentence)
+  for at, token in target {
+    if token.kind == :number and is_converted(source, target) { tokens[at] = token }
+    if token.kind == :tag and keeps_tags { tokens[at] = token }
+  }
+
+  tokens
+}
+
+// Decides for each token of the target by itself whether it's replaced.
+fn each_replaced(
+  source: [Token],
+  target: [Token],
+  sentence: [Token],
+  pairings: [(Int, Int)],
+) -> List<Token> {
   target.map(token => {
     is_alone =
       source.count(other => other == token) == 1 and target.count(other => other == token) == 1
     if token.kind == :word or not is_alone { return token }
-    if token.kind == :number and is_converted(source, target) { return token }
     for (i, j) in pairings {
       if source[i] == token and sentence[j].kind == token.kind { return sentence[j] }
     }
@@ -104,6 +119,10 @@ fn is_converted(source: [Token], target: [Token]) -> Bool {
   not target.all(token => token.kind != :number or source.has(token))
 }
 
+fn tags_differ(a: [Token], b: [Token]) -> Bool {
+  a.filter(token => token.kind == :tag) != b.filter(token => token.kind == :tag)
+}
+
 // The marks that go with a script's pairings. The rules don't say which of the cheapest scripts is
 // shown, so the caller chooses. Between two pairings, what's removed comes before what's added.
 pub fn marks(
@@ -113,12 +132,15 @@ pub fn marks(
   pairings: [(Int, Int)],
 ) -> List<Mark> {
   certain = consensus(source, sentence).pairings
+  keeps_tags = tags_differ(each_replaced(source, target, sentence, certain), sentence)
   var made = List<Mark>(), next = (0, 0)
   for (i, j) in pairings + [(source.size, sentence.size)] {
     for token in source[next.0..i] { made.push(:removed(token)) }
     for token in sentence[next.1..j] { made.push(:added(token)) }
     if i < source.size {
-      made.push(pairing_mark(source[i], sentence[j], certain.has((i, j)), source, target))
+      made.push(
+        pairing_mark(source[i], sentence[j], certain.has((i, j)), keeps_tags, source, target)
+      )
     }
 
     next = (i + 1, j + 1)
@@ -127,7 +149,14 @@ pub fn marks(
   made
 }
 
-fn pairing_mark(a: Token, b: Token, is_certain: Bool, source: [Token], target: [Token]) -> Mark {
+fn pairing_mark(
+  a: Token,
+  b: Token,
+  is_certain: Bool,
+  keeps_tags: Bool,
+  source: [Token],
+  target: [Token],
+) -> Mark {
   if a == b { return :same(a) }
   in_target = target.count(token => token == a)
   doubts = Reason.all.filter(reason => match reason {
@@ -137,6 +166,7 @@ fn pairing_mark(a: Token, b: Token, is_certain: Bool, source: [Token], target: [
     :missing_from_target => in_target == 0
     :repeated_in_target => in_target > 1
     :converted_numbers => a.kind == :number and is_converted(source, target)
+    :tags_differ => a.kind == :tag and keeps_tags
   })
 
   if doubts.first() is some(reason) { return :changed(a, b, reason) }

@@ -22,6 +22,7 @@ pub table Reason      | description: Str {
   missing_from_target | "the old target doesn't have that value"
   repeated_in_target  | "the old target has that value more than once"
   converted_numbers   | "the old target has a number that the old source doesn't"
+  tags_differ         | "the target's tags wouldn't be the new sentence's, in the same order"
 }
 
 pub fn Mark.needs_human(self) -> Bool {
@@ -41,9 +42,16 @@ pub fn marks_for(source: [Token], target: [Token], sentence: [Token]) -> List<Ma
 
   var marks = marks_one_by_one(source, target, sentence)
   spec proposed = marks
+
+  // Nothing says which tag closes which, so the sentence's is the only new markup that we trust.
+  trial = repaired(target, marks)
+  if tags_of(trial) != tags_of(sentence) { hold_back(edit marks, :tag, :tags_differ) }
   if has_converted_numbers(source, target) { hold_back(edit marks, :number, :converted_numbers) }
 
   proof holding_back_keeps_the_edits(proposed, marks, source, sentence)
+  proof holding_back_keeps_the_proposals(proposed, marks)
+  proof repair_makes_the_proposals(trial, proposed, source, target, sentence)
+  prove trial == target.map(token => unless_held_back(token, marks))
   marks
 }
 
@@ -104,6 +112,8 @@ fn mark_pairing(
 
   :replaced(earlier, current, target_at)
 }
+
+fn tags_of(tokens: [Token]) -> List<Token> { tokens.filter(token => token.kind == :tag) }
 
 // A number that only the target has was probably worked out from one of the source's, as for a
 // floor or a unit. It would go stale if that one changed, and any that do match may do so by
@@ -167,7 +177,7 @@ spec fn current_part(mark: Mark) -> [Token] {
 }
 
 // What holds back a whole kind of value.
-spec data Doubts { converted_numbers: Bool = false }
+spec data Doubts { converted_numbers: Bool = false, tags_differ: Bool = false }
 
 pub spec fn follow_the_rules(
   marks: [Mark],
@@ -175,12 +185,38 @@ pub spec fn follow_the_rules(
   target: [Token],
   sentence: [Token],
 ) -> Bool {
-  doubts = Doubts { converted_numbers: has_new_number(source, target) }
+  doubts = Doubts {
+    converted_numbers: has_new_number(source, target),
+    tags_differ: of_kind(target.map(token => unless_held_back(token, marks)), :tag)
+      != of_kind(sentence, :tag),
+  }
+
   are_right(marks, doubts, source, target, sentence)
 }
 
 spec fn has_new_number(source: [Token], target: [Token]) -> Bool {
   any token in target { token.kind == :number and not source.has(token) }
+}
+
+// What a token of the target would become if only the first five reasons counted.
+spec fn unless_held_back(token: Token, marks: [Mark]) -> Token {
+  claim (any mark in marks { proposal(mark, token) == result })
+    or (result == token and every mark in marks { proposal(mark, token) is none })
+
+  last = marks.last() else return token
+  proposal(last, token) else unless_held_back(token, marks[..marks.size - 1])
+}
+
+// The token's new value, if this mark replaces it, or would if it weren't held back.
+spec fn proposal(mark: Mark, token: Token) -> Token? {
+  match mark {
+    :replaced(a, b, _) | :changed(a, b, :converted_numbers | :tags_differ) if a == token => b
+    else => none
+  }
+}
+
+pub spec fn of_kind(tokens: [Token], kind: Kind) -> [Token] {
+  tokens.filter(token => token.kind == kind)
 }
 
 // The marks are a cheapest way of editing the source into the sentence, and each is the right one
@@ -242,6 +278,7 @@ spec fn first_reason(
   if not target.has(earlier) { return :missing_from_target }
   if target.count(token => token == earlier) > 1 { return :repeated_in_target }
   if earlier.kind == :number and doubts.converted_numbers { return :converted_numbers }
+  if earlier.kind == :tag and doubts.tags_differ { return :tags_differ }
   none
 }
 

@@ -78,6 +78,23 @@ test "a conversion that brings in no new number isn't noticed, as README.md warn
     == "vom Erdgeschoss zum 5 Stock"
 }
 
+test "no tag is replaced if the target would lack one, have an extra one or reorder them" {
+  expect reuse("<b> go <br>", "<b> los", "<i> go <br>") == "<b> los [<b>: tags_differ]"
+  expect reuse("<b> go", "<b> los <br>", "<i> go") == "<b> los <br> [<b>: tags_differ]"
+  expect reuse("<b> go <br>", "<b> los <br>", "<i> go") == "<b> los <br> [<b>: tags_differ] [-<br>]"
+  expect reuse("<x> of <y>", "<y> no <x>", "<z> of <y>") == "<y> no <x> [<x>: tags_differ]"
+}
+
+test "the target's tags have to match the new sentence's, and needn't match the old source's" {
+  expect reuse("<b> go", "<b> los <br>", "<i> go <br>") == "<i> los <br> [+<br>]"
+  expect reuse("<b> go <br>", "<b> los", "<i> go") == "<i> los [-<br>]"
+}
+
+test "a name is still replaced when both the numbers and the tags are held back" {
+  expect reuse("<b> @Ann ran 5", "<b> @Ann lief 5 ( 8 ) <br>", "<i> @Bo ran 7")
+    == "<b> @Bo lief 5 ( 8 ) <br> [<b>: tags_differ] [5: converted_numbers]"
+}
+
 test "a word that's spelled like a name isn't its counterpart" {
   expect reuse("ask @May", "im May @May fragen", "ask @Bo") == "im May @Bo fragen"
 }
@@ -119,4 +136,15 @@ test "it agrees for long sentences, whether they're close or not" (seed: u64) {
   target = edited(edit rng, source.reversed())
   check_against_model(source, target, edited(edit rng, source))
   check_against_model(source, target, random_sentence(edit rng, 30))
+}
+
+// The targets above are mostly reversed, so they seldom have several tags replaced.
+test "it agrees when many values change, in a target that keeps their order" (seed: u64) {
+  var rng = random.new(seed)
+  source = random_sentence(edit rng, 20)
+  current = source.map(token => {
+    if token.kind == :word { token } else { Token { ..token, text: "{rng.below(9)}" } }
+  })
+
+  check_against_model(source, edited(edit rng, source), current)
 }

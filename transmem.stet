@@ -39,7 +39,7 @@ pub data Suggestion {
 }
 
 // The marks for what wasn't carried over. If there are none, each changed value is in the target,
-// though its grammar or its markup may no longer fit.
+// though its grammar may no longer fit.
 pub fn Suggestion.differences(self) -> List<Mark> {
   claim result == @marks.filter(mark => not (mark is :same(_) | :replaced(_, _, _)))
 
@@ -366,6 +366,9 @@ fn suggestion(pair: Pair, fit: Fit, sentence: [Token]) -> Suggestion {
   target = repair.repaired(pair.target, marks)
   proof repair.replacements_never_collide(marks, pair.source, pair.target, sentence)
   proof repair.identical_sentences_have_no_differences(marks, pair.source, pair.target, sentence)
+  proof repair.unreplaced_kind_is_kept(:number, target, marks, pair.source, pair.target)
+  proof repair.unreplaced_kind_is_kept(:tag, target, marks, pair.source, pair.target)
+  proof repair.replaced_tags_match_the_sentence(target, marks, pair.source, pair.target, sentence)
   Suggestion { pair, score: fit.score, matching_sides: fit.matching_sides, target, marks }
 }
 
@@ -386,9 +389,9 @@ spec fn is_as_stored(found: Suggestion) -> Bool {
 // If the old target has a number that its source doesn't, its numbers come back as they were, and
 // no change to a number is passed off as done.
 spec fn keeps_converted_numbers(found: Suggestion) -> Bool {
-  old_numbers = found.pair.target.filter(token => token.kind == :number)
+  old_numbers = repair.of_kind(found.pair.target, :number)
   if every token in old_numbers { found.pair.source.has(token) } { return true }
-  found.target.filter(token => token.kind == :number) == old_numbers and every mark in found.marks {
+  repair.of_kind(found.target, :number) == old_numbers and every mark in found.marks {
     if mark is :replaced(earlier, current, _) {
       earlier.kind != :number and current.kind != :number
     }
@@ -397,9 +400,8 @@ spec fn keeps_converted_numbers(found: Suggestion) -> Bool {
 
 // The tags, read in order, are either exactly the stored target's or exactly the sentence's.
 spec fn has_whole_markup(found: Suggestion, sentence: [Token]) -> Bool {
-  tags = found.target.filter(token => token.kind == :tag)
-  tags == found.pair.target.filter(token => token.kind == :tag)
-    or tags == sentence.filter(token => token.kind == :tag)
+  tags = repair.of_kind(found.target, :tag)
+  tags == repair.of_kind(found.pair.target, :tag) or tags == repair.of_kind(sentence, :tag)
 }
 
 spec fn may_precede(first: Suggestion, second: Suggestion) -> Bool {

@@ -73,3 +73,109 @@ spec fn is_same_edit(a: Mark, b: Mark) -> Bool {
     and current_part(a) == current_part(b)
     and mark_cost(a) == mark_cost(b)
 }
+
+proof fn holding_back_keeps_the_proposals(before: [Mark], after: [Mark]) {
+  require after.size == before.size
+  require every at in 0..before.size {
+    every token: Token { proposal(after[at], token) == proposal(before[at], token) }
+  }
+
+  claim every token: Token {
+    unless_held_back(token, after) == unless_held_back(token, before)
+  }
+
+  if before.size > 0 {
+    holding_back_keeps_the_proposals(before[..before.size - 1], after[..after.size - 1])
+  }
+}
+
+// A repair goes by position and a proposal by value. They agree, as the target has that value once.
+proof fn repair_makes_the_proposals(
+  tokens: [Token],
+  marks: [Mark],
+  source: [Token],
+  target: [Token],
+  sentence: [Token],
+) {
+  require covers(marks, source, sentence), every mark in marks { is_safe(mark, source, target) }
+  require is_repair(tokens, target, marks)
+  claim every at in 0..target.size {
+    is_held_back(target[at], marks) or tokens[at] == unless_held_back(target[at], marks)
+  } by {
+    prove every mark in marks {
+      if mark is :replaced(a, _, place) { (a == target[at]) == (place == at) }
+    } by {
+      if mark is :replaced(_, _, place) { lone_token_has_one_place(target, place, at) }
+    }
+  }
+
+  replacements_never_collide(marks, source, target, sentence)
+  prove has_new_values(tokens, marks)
+}
+
+spec fn is_held_back(token: Token, marks: [Mark]) -> Bool {
+  any mark in marks {
+    mark is :changed(a, _, :converted_numbers | :tags_differ) and a == token
+  }
+}
+
+proof fn lone_token_has_one_place(tokens: [Token], at: Int, other: Int) {
+  require 0 <= at < tokens.size, 0 <= other < tokens.size
+  require tokens.count(token => token == tokens[at]) == 1
+  claim if tokens[other] == tokens[at] { other == at }
+}
+
+// If one tag is replaced, none was held back, and holding back a number changes no tag.
+pub proof fn replaced_tags_match_the_sentence(
+  tokens: [Token],
+  marks: [Mark],
+  source: [Token],
+  target: [Token],
+  sentence: [Token],
+) {
+  require covers(marks, source, sentence), every mark in marks { is_safe(mark, source, target) }
+  require is_repair(tokens, target, marks), follow_the_rules(marks, source, target, sentence)
+  claim if replaces_any(marks, :tag) { of_kind(tokens, :tag) == of_kind(sentence, :tag) } by {
+    trial = target.map(token => unless_held_back(token, marks))
+    prove of_kind(trial, :tag) == of_kind(sentence, :tag)
+    prove every mark in marks {
+      if mark is :changed(a, b, :converted_numbers | :tags_differ) {
+        a.kind == :number and b.kind == :number
+      }
+    }
+
+    repair_makes_the_proposals(tokens, marks, source, target, sentence)
+    other_kinds_are_ignored(:tag, tokens, trial)
+  }
+}
+
+spec fn replaces_any(marks: [Mark], kind: Kind) -> Bool {
+  any mark in marks { mark is :replaced(earlier, _, _) and earlier.kind == kind }
+}
+
+// If no value of a kind is replaced, the target has the same ones as before.
+pub proof fn unreplaced_kind_is_kept(
+  kind: Kind,
+  tokens: [Token],
+  marks: [Mark],
+  source: [Token],
+  target: [Token],
+) {
+  require is_repair(tokens, target, marks), every mark in marks { is_safe(mark, source, target) }
+  claim if not replaces_any(marks, kind) { of_kind(tokens, kind) == of_kind(target, kind) } by {
+    other_kinds_are_ignored(kind, tokens, target)
+  }
+}
+
+proof fn other_kinds_are_ignored(kind: Kind, a: [Token], b: [Token]) {
+  require a.size == b.size
+  require every at in 0..a.size {
+    a[at] == b[at] or (a[at].kind != kind and b[at].kind != kind)
+  }
+
+  claim of_kind(a, kind) == of_kind(b, kind)
+
+  if a.size > 0 {
+    other_kinds_are_ignored(kind, a[..a.size - 1], b[..b.size - 1])
+  }
+}
