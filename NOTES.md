@@ -1,10 +1,7 @@
 # Notes
 
 ## Open questions about the spec
-- **Is an empty target a translation?** We accept it, since a sentence may be left out on purpose. So an untranslated sentence that's stored by mistake scores 100 and needs nobody, and wins a tie against an earlier translation. `add` could refuse it instead.
-- **Is a repeated value unambiguous if every copy changes alike?** "5 of 5" becoming "7 of 7" has only one sensible result, but neither 5 has a counterpart of its own. We take the safer reading, and leave both for a person.
-- **Can the bonus for surroundings reorder sources that aren't identical?** The spec gives a bonus, and also says that surroundings break ties between identical sources. We do both: the bonus adds points to a close source, but never enough for a perfect score.
-- **Should a value be found in the target when it's spelled differently there,** as "1,000" and "1.000" are? The package knows no language's formats, so we don't guess. It's left for a person.
+None.
 
 ## Rules that must always hold
 1. A perfect score means that the source is identical to my sentence, and an identical source always gets one.
@@ -22,8 +19,11 @@
 
 ## Other rules that a user would notice
 - Tokens are compared byte for byte. Case, punctuation and Unicode forms all count, and the word "May" isn't the name "May".
+- The package doesn't guess at a value that the target spells differently, as with "1,000" and "1.000". A change to it is left for a person.
+- A repeated value is left for a person, even if every copy changes alike, as when "5 of 5" becomes "7 of 7".
 - A token that moved is counted as edits, and isn't recognized as a move.
 - A removed value stays in the target, and an added one isn't put there. Both are marked.
 - A pair with several contexts is judged by the one that matches best. Sides from different contexts aren't combined. In a tie, its date is the latest that it was added with such a context, so using it elsewhere doesn't undo a correction made here.
-- The bonus counts toward `min_score`.
-- Empty sources, targets and sentences are accepted, and two empty sentences are identical.
+- The bonus for surroundings may reorder sources that aren't identical, up to a score of 99. It counts toward `min_score`.
+- Empty sources and sentences are accepted, and two empty sentences are identical.
+- An empty target is a translation, since a sentence may be left out on purpose.

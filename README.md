@@ -35,6 +35,8 @@ demo/main.stet goes on to print each mark.
 
 A `Suggestion` has the stored `pair`, its `score`, its `matching_sides`, the repaired `target`, and `marks` that cover the old source and the new sentence in order. `:same` and `:replaced` marks need nobody. `:changed` (with a reason), `:removed` and `:added` do, and `differences()` returns just those.
 
+Don't store a sentence that isn't translated yet. An empty target counts as a translation, since a sentence may be left out on purpose. So for the same source it scores 100, needs nobody, and wins a tie against an earlier translation.
+
 ## Ranking
 | Edit | Cost |
 |-|-:|

@@ -45,6 +45,8 @@ test "a value isn't replaced by one of another kind" {
 test "a value that's repeated is left alone, and the others still change" {
   expect reuse("5 of 5", "5 von 5", "5 of 7") == "5 von 5 [5: repeated_in_source]"
   expect reuse("5 of 5", "alle 5", "5 of 7") == "alle 5 [5: repeated_in_source]"
+  expect reuse("5 of 5", "5 von 5", "7 of 7")
+    == "5 von 5 [5: repeated_in_source] [5: repeated_in_source]"
   expect reuse("5 for @Ann", "5 , ja 5 für @Ann", "7 for @Bo")
     == "5 , ja 5 für @Bo [5: repeated_in_target]"
 }

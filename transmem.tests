@@ -177,6 +177,15 @@ test "surroundings lift a close source, but not past an identical one" {
     == ["100 identical", "99 in context", "99 elsewhere"]
 }
 
+test "surroundings can lift a source past a closer one that isn't identical" {
+  var memory = Memory.new()
+  start = "word ".repeat(8)
+  memory.add(pair("{start} 3 4", "in context"), between("a", "b"))
+  memory.add(pair("{start} 1 4", "closer"))
+  expect listed(memory.suggest(sentence("{start} 1 2"), between("a", "b")))
+    == ["99 in context", "97 closer"]
+}
+
 test "the bonus counts toward the least score" {
   var memory = Memory.new()
   memory.add(pair("send 3 red boxes", "3 rote Kisten"), between("a", "b"))
@@ -207,6 +216,10 @@ test "an empty sentence is a sentence like any other" {
   var memory = shipping()
   memory.add(pair("", "leer"))
   expect listed(memory.suggest([])) == ["100 leer"]
+}
+
+test "an empty target is a translation like any other" {
+  expect lookup(pair("close the door", ""), "close the door") == ["100 ", "needs nobody"]
 }
 
 test "a removed pair isn't suggested, and comes back without its contexts" {
