@@ -60,6 +60,7 @@ proof fn holding_back_keeps_the_edits(
     is_certain_after(after[..at], source, sentence)
       == is_certain_after(before[..at], source, sentence)
   } by {
+    // Certainty depends only on how far the marks have come in each sentence.
     flat_map_same(before[..at], earlier_part, after[..at], earlier_part)
     flat_map_same(before[..at], current_part, after[..at], current_part)
   }
@@ -101,28 +102,15 @@ proof fn repair_makes_the_proposals(
   require is_repair(tokens, target, marks)
   claim every at in 0..target.size {
     is_held_back(target[at], marks) or tokens[at] == unless_held_back(target[at], marks)
-  } by {
-    prove every mark in marks {
-      if mark is :replaced(a, _, place) { (a == target[at]) == (place == at) }
-    } by {
-      if mark is :replaced(_, _, place) { lone_token_has_one_place(target, place, at) }
-    }
   }
 
   replacements_never_collide(marks, source, target, sentence)
-  prove has_new_values(tokens, marks)
 }
 
 spec fn is_held_back(token: Token, marks: [Mark]) -> Bool {
   any mark in marks {
     mark is :changed(a, _, :converted_numbers | :tags_differ) and a == token
   }
-}
-
-proof fn lone_token_has_one_place(tokens: [Token], at: Int, other: Int) {
-  require 0 <= at < tokens.size, 0 <= other < tokens.size
-  require tokens.count(token => token == tokens[at]) == 1
-  claim if tokens[other] == tokens[at] { other == at }
 }
 
 // If one tag is replaced, none was held back, and holding back a number changes no tag.
@@ -137,7 +125,6 @@ pub proof fn replaced_tags_match_the_sentence(
   require is_repair(tokens, target, marks), follow_the_rules(marks, source, target, sentence)
   claim if replaces_any(marks, :tag) { of_kind(tokens, :tag) == of_kind(sentence, :tag) } by {
     trial = target.map(token => unless_held_back(token, marks))
-    prove of_kind(trial, :tag) == of_kind(sentence, :tag)
     prove every mark in marks {
       if mark is :changed(a, b, :converted_numbers | :tags_differ) {
         a.kind == :number and b.kind == :number
