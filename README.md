@@ -80,9 +80,9 @@ These hold for every call that returns, at any length of sentence. The proofs re
 **Replacing and marking**
 - Both the old source and the new sentence can be read back from the marks, so no difference is left out. The marks' edits add up to the least possible cost.
 - A value is replaced exactly when the five conditions above hold, and the target then has the new value in the old one's place.
+- Every other target token is untouched and in its place. A perfect match has the stored target and only `:same` marks.
 - If the old target has a number that its source doesn't, its numbers come back as they were, and every change to a number is left for a person.
 - A suggestion's tags, read in order, are either exactly the stored target's or exactly the sentence's.
-- Every other target token is untouched and in its place. A perfect match has the stored target and only `:same` marks.
 - A `:changed` mark has two different tokens, and gives the first reason that applies. `differences()` and `needs_human()` count just the `:changed`, `:removed` and `:added` marks.
 
 **Storing**
