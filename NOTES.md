@@ -8,18 +8,24 @@ None.
 2. Among identical sources, the one whose surroundings match best comes first.
 3. A value is replaced only when there's no doubt which token of the target it is, or what it became. Each of these counts as doubt:
    - It became a word or another kind of value, or an equally cheap way of lining up the sentences doesn't pair it with the new one.
-   - The old source has it more than once, or the old target doesn't have it exactly once, with the same kind and text.
-   - It's a number, and the old target has a number that the old source lacks.
+   - The old source has it more than once. With formats, another number there that reads alike counts too.
+   - It doesn't have exactly one counterpart in the old target. That's a token of the same kind and text, except that with formats a number's counterpart either reads alike with it, or is a label: it has the same text, and doesn't read in the target's format.
+   - It's a number, and some number of the old target is nobody's counterpart.
    - It's a tag, and replacing every tag that's otherwise free of doubt wouldn't leave the target with exactly my sentence's tags, in the same order.
+   - It's a number, and with the memory's formats it can't be written as rule 9 asks.
 4. Every other token of the old target comes back untouched, in its place.
 5. Every difference between the old source and my sentence is either carried over or marked for a person.
 6. I get the best matches that are stored, best first. None is missed.
-7. If the old translation has a number that its source doesn't, its numbers come back as they were, and every change to a number is marked.
+7. If the old translation has a number that's nobody's counterpart, its numbers come back as they were, and every change to a number is marked.
 8. A suggestion's tags, read in order, are either exactly the stored target's or exactly my sentence's.
+9. A number that's carried over never changes its value. With formats, it reads alike with my sentence's, or it replaces a label, has my sentence's text, and doesn't read in the target's format.
+10. Setting formats never changes which pairs are suggested, their order or their scores.
 
 ## Other rules that a user would notice
-- Tokens are compared byte for byte. Case, punctuation and Unicode forms all count, and the word "May" isn't the name "May".
-- The package doesn't guess at a value that the target spells differently, as with "1,000" and "1.000". A change to it is left for a person.
+- Tokens are compared byte for byte, except where formats find a number's repeats and counterparts. Case, punctuation and Unicode forms all count, and the word "May" isn't the name "May".
+- The package doesn't guess at a value that the target spells differently, as with "1,000" and "1.000" in a memory with no formats. A change to it is left for a person.
+- A format's marks are exact. A number that's grouped by a no-break space doesn't read in a format whose group mark is the narrow one.
+- A saved memory whose formats would be refused doesn't open.
 - A repeated value is left for a person, even if every copy changes alike, as when "5 of 5" becomes "7 of 7".
 - A token that moved is counted as edits, and isn't recognized as a move.
 - A removed value stays in the target, and an added one isn't put there. Both are marked.
