@@ -1,5 +1,6 @@
 // A slow, plain version of the rules in README.md, which calls nothing of the package's.
 
+import ./numbers { NumberFormat, Reading }
 import ./repair { Mark, Reason }
 import ./samples { Short, built }
 import ./tokens { Token }
@@ -82,6 +83,27 @@ test "the consensus is what trying every script finds" (earlier: Short, current:
   (a, b) = (built(earlier), built(current))
   expect consensus(a, b).cost == cheapest_scripts(a, b)[0].cost
   expect consensus(a, b).pairings == certain_pairings(a, b)
+}
+
+// Splits a number at its marks, and looks at each piece.
+pub fn reading(token: Token, format: NumberFormat) -> Reading? {
+  if token.kind != :number { return none }
+  var sign: Char? = none
+  if token.text.starts_with("+") { sign = '+' }
+  if token.text.starts_with("-") { sign = '-' }
+  parts = token.text[Int(sign is not none)..].split_text("{format.decimal}")
+  groups = parts[0].split_text("{format.group}")
+  if parts.size > 2 or not (groups + parts[1..]).all(is_digits) { return none }
+  if groups.size > 1 {
+    if groups[0].size > 3 or groups[0].starts_with("0") { return none }
+    if groups[1..].any(group => group.size != 3) { return none }
+  }
+
+  Reading { sign, whole: groups.join("").char_list(), fraction: parts[1..].join("").char_list() }
+}
+
+fn is_digits(text: Str) -> Bool {
+  text != "" and text.bytes.all(byte => "0123456789".has(byte))
 }
 
 // Replaces all that it can, and then puts back each kind of value that's in doubt.

@@ -1,6 +1,7 @@
 // Sentences for the other tests.
 
 import random { Rng }
+import ./numbers { NumberFormat }
 import ./tokens { Kind, Token }
 
 // Reads a shorthand in which 12 is a number, @Ann is a name, <b> is a tag, and the rest are words.
@@ -63,4 +64,41 @@ pub fn edited(edit rng: Rng, original: [Token]) -> List<Token> {
   }
 
   tokens
+}
+
+fn number_format(decimal: Str, group: Str) -> NumberFormat {
+  NumberFormat(decimal, group) catch _ { panic("the samples' marks are valid") }
+}
+
+pub const english = number_format(".", ",")
+pub const german = number_format(",", ".")
+pub const french = number_format(",", "\u{202f}")
+const arabic = number_format("\u{66b}", "\u{66c}")
+
+pub fn random_format(edit rng: Rng) -> NumberFormat {
+  [english, german, french, arabic][rng.below(4)]
+}
+
+// In English. Many read alike, or nearly do, or look like one another in German, or don't read.
+const amounts: List<Text> = [
+  "1000", "1,000", "1.000", "+1000", "-1,000", "01000", "1000.0", "1,000.0", "1", "2.5", "2,5",
+  "2.50", "12,345,678.9", "12345678.9", "0,500", "4.1.2", "10:30",
+]
+
+// Puts a format's marks in place of the English ones.
+pub fn localized(text: Str, format: NumberFormat) -> Text {
+  text.split('.').map(part => part.replace(",", "{format.group}")).join("{format.decimal}")
+}
+
+// One of the amounts in this format, sometimes with a character added or removed.
+pub fn random_number(edit rng: Rng, format: NumberFormat) -> Token {
+  var chars = amounts[rng.below(amounts.size)].char_list()
+  at = rng.below(chars.size + 1)
+  match rng.below(8) {
+    0 => chars.insert(at, "019.,+-x".char_list()[rng.below(8)])
+    1 if at < chars.size => _ = chars.remove(at)
+    else => {}
+  }
+
+  Token { kind: :number, text: localized(Text.from_chars(chars), format) }
 }

@@ -1,0 +1,116 @@
+// How a language writes its numbers, and what a number says in it.
+
+import bytes { Bytes }
+import json { Json }
+import ./tokens { Token }
+
+pub type NumberFormat { pub readonly decimal: Char, pub readonly group: Char }
+  claim @decimal is not '0'..='9' | '+' | '-', "the decimal mark can't be a digit or a sign"
+  claim @group is not '0'..='9' | '+' | '-', "the group mark can't be a digit or a sign"
+  claim @decimal != @group, "the two marks must differ"
+
+pub NumberFormat is Json, Bytes
+
+pub table FormatError | description: Str {
+  not_one_code_point  | "a mark must be one Unicode code point"
+  digit_or_sign       | "a mark can't be a digit or a sign"
+  same_marks          | "the two marks must differ"
+}
+
+pub fn NumberFormat.new(decimal: Str, group: Str) -> NumberFormat fails FormatError {
+  claim never panics
+  claim succeeds == (is_mark(decimal) and is_mark(group) and chars_of(decimal) != chars_of(group))
+  claim if succeeds {
+    chars_of(decimal) == [result.decimal] and chars_of(group) == [result.group]
+  }
+
+  (decimal_mark, group_mark) = (mark_of(decimal), mark_of(group))
+  if decimal_mark == group_mark { fail :same_marks }
+  NumberFormat { decimal: decimal_mark, group: group_mark }
+}
+
+fn mark_of(text: Str) -> Char {
+  [mark] = text.char_list() else fail FormatError.not_one_code_point
+  if mark.is_digit() or mark is '+' | '-' { fail FormatError.digit_or_sign }
+  mark
+}
+
+// What a number says: its written sign, and its digits before and after the decimal mark. Numbers
+// read alike if these are equal. The digits are kept as they are, since zeros count.
+pub data Reading { sign: Char?, whole: List<Char>, fraction: List<Char> }
+
+// Returns none unless the token is a number, and all of its text is in this format.
+pub fn NumberFormat.reading(self, token: Token) -> Reading? {
+  claim result == @stated_reading(token)
+
+  if token.kind != :number { return none }
+  chars = token.text.char_list()
+  sign = if chars.first() is some('+' | '-') { chars.first() } else { none }
+  unsigned = chars[Int(sign is not none)..]
+  point = unsigned.find(@decimal) else unsigned.size
+  whole = unsigned[..point]
+  fraction = unsigned[min(point + 1, unsigned.size)..]
+  if not (are_digits(whole) or is_grouped(whole, @group)) { return none }
+  if point < unsigned.size and not are_digits(fraction) { return none }
+  Reading { sign, whole: whole.filter(c => c.is_digit()), fraction }
+}
+
+fn are_digits(chars: [Char]) -> Bool {
+  claim result == stated_digits(chars)
+
+  not chars.is_empty() and chars.all(c => c.is_digit())
+}
+
+fn is_grouped(whole: [Char], mark: Char) -> Bool {
+  claim result == stated_groups(whole, mark)
+
+  var end = whole.size
+  while end > 3 {
+    invariant stated_groups(whole[..end], mark) == stated_groups(whole, mark)
+
+    if whole[end - 4] != mark or not are_digits(whole[end - 3..end]) { return false }
+    end -= 4
+  }
+
+  are_digits(whole[..end]) and whole[0] != '0'
+}
+
+spec fn chars_of(text: Str) -> [Char] { text.chars.remaining() }
+
+spec fn is_mark(text: Str) -> Bool {
+  chars_of(text) is [mark] and mark is not '0'..='9' | '+' | '-'
+}
+
+// A number is an optional sign, a whole part, and optionally the decimal mark with digits.
+pub spec fn NumberFormat.stated_reading(self, token: Token) -> Reading? {
+  if token.kind == :number { @stated_signed(chars_of(token.text)) } else { none }
+}
+
+spec fn NumberFormat.stated_signed(self, chars: [Char]) -> Reading? {
+  opaque
+
+  if chars.size > 0 and chars[0] is '+' | '-' { return @stated_unsigned(chars[0], chars[1..]) }
+  @stated_unsigned(none, chars)
+}
+
+spec fn NumberFormat.stated_unsigned(self, sign: Char?, chars: [Char]) -> Reading? {
+  point = chars.find(@decimal) else return @stated_parts(sign, chars, [])
+  if not stated_digits(chars[point + 1..]) { return none }
+  @stated_parts(sign, chars[..point], chars[point + 1..])
+}
+
+spec fn NumberFormat.stated_parts(self, sign: Char?, whole: [Char], fraction: [Char]) -> Reading? {
+  if not stated_digits(whole) and not stated_groups(whole, @group) { return none }
+  Reading { sign, whole: whole.filter(c => c.is_digit()), fraction }
+}
+
+spec fn stated_digits(chars: [Char]) -> Bool {
+  chars.size >= 1 and every c in chars { c is '0'..='9' }
+}
+
+// One to three digits, not starting with 0, and then groups of exactly three, each after the mark.
+spec fn stated_groups(chars: [Char], mark: Char) -> Bool {
+  if chars.size <= 3 { return stated_digits(chars) and chars[0] != '0' }
+  at = chars.size - 4
+  stated_groups(chars[..at], mark) and chars[at] == mark and stated_digits(chars[at + 1..])
+}

@@ -1,0 +1,71 @@
+import random
+import ./model
+import ./samples { english, french, german, random_format, random_number }
+
+fn number(text: Str) -> Token { Token { kind: :number, text } }
+
+test "a format is refused if its marks are the same, or either isn't a mark" {
+  expect NumberFormat(",", ",") fails :same_marks
+  for wrong_size in ["", "..", "e\u{301}"] {
+    expect NumberFormat(wrong_size, ",") fails :not_one_code_point
+    expect NumberFormat(",", wrong_size) fails :not_one_code_point
+  }
+
+  for reserved in ["0", "5", "9", "+", "-"] {
+    expect NumberFormat(reserved, ",") fails :digit_or_sign
+    expect NumberFormat(",", reserved) fails :digit_or_sign
+  }
+}
+
+test "any other code point is a mark" {
+  mark: Char = each(' ', 'x', '\u{0}', '\u{665}', '\u{202f}', '\u{2212}', '\u{1f600}')
+  expect NumberFormat("{mark}", ",").decimal == mark
+  expect NumberFormat(",", "{mark}").group == mark
+}
+
+// Shows the sign and the digits, with a bar for the decimal mark.
+fn shown(format: NumberFormat, text: Str) -> Text {
+  reading = format.reading(number(text)) else return "doesn't read"
+  sign = if reading.sign is some(written) { "{written}" } else { "" }
+  "{sign}{Text.from_chars(reading.whole)}|{Text.from_chars(reading.fraction)}"
+}
+
+test "a number reads as its written sign and all its digits" {
+  expect shown(english, "1,250.50") == "1250|50"
+  expect shown(english, "1250.50") == "1250|50"
+  expect shown(english, "-0.50") == "-0|50"
+  expect shown(english, "+007") == "+007|"
+  expect shown(english, "123,456,789,012,345,678,901.10") == "123456789012345678901|10"
+  expect shown(french, "12\u{202f}500,5") == "12500|5"
+}
+
+test "one text can read differently in two formats" {
+  expect shown(english, "1,050") == "1050|"
+  expect shown(german, "1,050") == "1|050"
+}
+
+test "a number doesn't read if a part is missing, or anything is left over" {
+  text = each("", "-", ".5", "5.", "-.5", "+-5", "5-", " 5", "4.1.2", "10:30", "1e3", "\u{665}")
+  expect shown(english, text) == "doesn't read"
+}
+
+test "nor does one that's grouped in another way" {
+  text =
+    each("1,05", "0,500", "01,500", "1234,567", "1,2345", "1,23,456", ",500", "1,", "1.000,000")
+  expect shown(english, text) == "doesn't read"
+  expect shown(french, "12\u{a0}500") == "doesn't read"
+}
+
+test "words, names and tags are never read as numbers" {
+  expect english.reading(Token { kind: each(:word, :name, :tag), text: "5" }) is none
+}
+
+test "reading agrees with the model" (seed: u64, any_text: Text) {
+  var rng = random.new(seed)
+  format = random_format(edit rng)
+  expect format.reading(number(any_text)) == model.reading(number(any_text), format)
+  for _ in 0..50 {
+    token = random_number(edit rng, format)
+    expect format.reading(token) == model.reading(token, format)
+  }
+}
