@@ -11,6 +11,9 @@ pub type NumberFormat { pub readonly decimal: Char, pub readonly group: Char }
 
 pub NumberFormat is Json, Bytes
 
+// The formats of a memory's sources and of its targets.
+pub data Formats { source: NumberFormat, target: NumberFormat }
+
 pub table FormatError | description: Str {
   not_one_code_point  | "a mark must be one Unicode code point"
   digit_or_sign       | "a mark can't be a digit or a sign"
@@ -40,7 +43,7 @@ fn mark_of(text: Str) -> Char {
 pub data Reading { sign: Char?, whole: List<Char>, fraction: List<Char> }
 
 // Returns none unless the token is a number, and all of its text is in this format.
-pub fn NumberFormat.reading(self, token: Token) -> Reading? {
+internal fn NumberFormat.reading(self, token: Token) -> Reading? {
   claim result == @stated_reading(token)
 
   if token.kind != :number { return none }
@@ -82,7 +85,7 @@ spec fn is_mark(text: Str) -> Bool {
 }
 
 // A number is an optional sign, a whole part, and optionally the decimal mark with digits.
-pub spec fn NumberFormat.stated_reading(self, token: Token) -> Reading? {
+internal spec fn NumberFormat.stated_reading(self, token: Token) -> Reading? {
   if token.kind == :number { @stated_signed(chars_of(token.text)) } else { none }
 }
 

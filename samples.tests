@@ -1,7 +1,7 @@
 // Sentences for the other tests.
 
 import random { Rng }
-import ./numbers { NumberFormat }
+import ./numbers { Formats, NumberFormat }
 import ./tokens { Kind, Token }
 
 // Reads a shorthand in which 12 is a number, @Ann is a name, <b> is a tag, and the rest are words.
@@ -74,6 +74,7 @@ pub const english = number_format(".", ",")
 pub const german = number_format(",", ".")
 pub const french = number_format(",", "\u{202f}")
 const arabic = number_format("\u{66b}", "\u{66c}")
+pub const english_to_german = Formats { source: english, target: german }
 
 pub fn random_format(edit rng: Rng) -> NumberFormat {
   [english, german, french, arabic][rng.below(4)]

@@ -5,8 +5,10 @@
 pub module
 
 import bytes { Bytes }
+import format { Levels, Reader }
 import json { Json }
 import ./edits
+import ./numbers
 import ./ranking { Fit }
 import ./repair
 import ./sketch { Sketch }
@@ -19,6 +21,9 @@ pub type Score = ranking.Score
 pub type Sides = ranking.Sides
 pub type Mark = repair.Mark
 pub type Reason = repair.Reason
+pub type NumberFormat = numbers.NumberFormat
+pub type FormatError = numbers.FormatError
+pub type Formats = numbers.Formats
 
 pub fn word(text: Str) -> Token { Token { kind: :word, text } }
 pub fn number(text: Str) -> Token { Token { kind: :number, text } }
@@ -59,7 +64,7 @@ type Details {
 }
 
 // Holds the pairs for one source language and one target language.
-pub type Memory { pairs: Map<Pair, Details>, additions: Int }
+pub type Memory { pairs: Map<Pair, Details>, additions: Int, pub readonly formats: Formats? }
   claim every pair, details in @pairs { details.source_sketch.sentence == pair.source }
   claim every _, details in @pairs { details.added_at.size > 0 }
   // So the next addition is later than all that are stored.
@@ -70,8 +75,17 @@ pub type Memory { pairs: Map<Pair, Details>, additions: Int }
 pub fn Memory.new() -> Memory {
   claim every pair: Pair { not result.has(pair) }
   claim result.size() == 0
+  claim result.formats is none
 
-  Memory { pairs: Map(), additions: 0 }
+  Memory { pairs: Map(), additions: 0, formats: none }
+}
+
+// Says how the sources and the targets write their numbers. Pass none to clear that.
+pub fn Memory.set_formats(edit self, formats: Formats?) {
+  claim @formats == formats
+  claim identical(@pairs, old @pairs) and @additions == old @additions
+
+  @formats = formats
 }
 
 // The number of different pairs.
@@ -94,6 +108,7 @@ spec fn Memory.is_no_newer(self, entry: Entry, other: Entry) -> Bool {
 pub fn Memory.add(edit self, pair: Pair, context: Context = Context {}) {
   claim every other: Pair { @has(other) == (other == pair or (old self).has(other)) }
   claim @size() == (old self).size() + Int(not (old self).has(pair))
+  claim @formats == old @formats
 
   // The context is kept as the latest addition, and no other is gained, lost or redated.
   claim @added_at(pair, context) == old @additions
@@ -118,6 +133,7 @@ pub fn Memory.remove(edit self, pair: Pair) -> Bool {
   claim result == (old self).has(pair)
   claim every other: Pair { @has(other) == (other != pair and (old self).has(other)) }
   claim @size() == (old self).size() - Int(result)
+  claim @formats == old @formats
 
   // The other pairs keep their contexts.
   claim every other: Entry {
@@ -184,32 +200,104 @@ pub fn Memory.entries(self) -> List<Entry> {
   entries
 }
 
-// A memory is saved as its entries, so its layout in memory can change without breaking a file.
+// A memory is saved as its entries and any formats, so its layout in memory can change without
+// breaking a file.
 pub Memory is Json, Bytes
 
 pub Memory is StandIn {
-  fn stand_in(self) -> List<Entry> {
-    claim result == @entries()
+  fn stand_in(self) -> Saved {
+    claim result.entries() == @entries() and result.formats() == @formats
 
-    @entries()
+    formats = @formats else return :plain(@entries())
+    :with_formats(WithFormats { formats, entries: @entries() })
   }
 
-  fn from_stand_in(take entries: List<Entry>) -> Memory? {
+  fn from_stand_in(take saved: Saved) -> Memory? {
+    spec listed = (old saved).entries()
+
+    claim result is some(restored) and restored.formats == (old saved).formats()
     claim result is some(restored) and every entry: Entry {
-      (restored.added_at(entry.pair, entry.context) is not none) == (old entries).has(entry)
+      (restored.added_at(entry.pair, entry.context) is not none) == listed.has(entry)
     }
 
     // Each is dated by its last place in the list, so a correction still wins its ties.
-    claim result is some(restored) and every at, entry in old entries {
+    claim result is some(restored) and every at, entry in listed {
       restored.added_at(entry.pair, entry.context) is some(date)
         and date >= at
-        and (old entries).get(date) == entry
+        and listed.get(date) == entry
     }
 
     var memory = Memory.new()
-    for entry in take entries { memory.add(entry.pair, entry.context) }
+    if saved is :with_formats(record) { memory.set_formats(record.formats) }
+    entries = match take saved {
+      :plain(list) => list
+      :with_formats(record) => record.entries
+    }
+
+    for done, entry in take entries {
+      invariant memory.additions == done and memory.formats == (old saved).formats()
+      invariant every one: Entry {
+        if memory.added_at(one.pair, one.context) is some(date) { listed.get(date) == one }
+      }
+
+      invariant every at in 0..done {
+        memory.added_at(listed[at].pair, listed[at].context) is some(date) and date >= at
+      }
+
+      memory.add(entry.pair, entry.context)
+    }
+
     memory
   }
+}
+
+// Neither saved form names the case. So a memory with no formats is just a list of entries, which
+// is what the package's earlier versions wrote.
+type Saved = plain(List<Entry>) | with_formats(WithFormats)
+data WithFormats { formats: Formats, entries: List<Entry> }
+
+spec fn Saved.entries(self) -> [Entry] {
+  match self {
+    :plain(entries) => entries
+    :with_formats(record) => record.entries
+  }
+}
+
+spec fn Saved.formats(self) -> Formats? {
+  if self is :with_formats(record) { record.formats } else { none }
+}
+
+pub Saved is Json { tag = :untagged }
+
+// Bytes has no option to leave a case's name out.
+pub Saved is Bytes {
+  fn put_to(self, edit out: bytes.Out, depth: Levels) {
+    match self {
+      :plain(entries) => put_bytes(entries, edit out, depth)
+      :with_formats(record) => put_bytes(record, edit out, depth)
+    }
+  }
+
+  fn get_from<I: Reader of bytes.In>(edit input: I, depth: Levels) -> Saved? {
+    if try input.own(own => some(is_at_record(own))) {
+      :with_formats(try get_bytes<WithFormats, I>(edit input, depth))
+    } else {
+      :plain(try get_bytes<List<Entry>, I>(edit input, depth))
+    }
+  }
+}
+
+fn is_at_record(input: bytes.In) -> Bool {
+  var ahead = copy input
+  ahead.names() is not none
+}
+
+fn put_bytes<T: Bytes<bytes.Anywhere>>(value: T, edit out: bytes.Out, depth: Levels) {
+  value.put_to(edit out, depth)
+}
+
+fn get_bytes<T: Bytes<bytes.Anywhere>, I: Reader of bytes.In>(edit input: I, depth: Levels) -> T? {
+  T.get_from(edit input, depth)
 }
 
 // Returns the best pairs that score at least min_score, best first, and at most `limit` of them.

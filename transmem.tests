@@ -2,7 +2,10 @@ import codec
 import random { Rng }
 import tasks
 import ./model
-import ./samples { Piece, built, edited, random_sentence, random_token, sentence, shorthand }
+import ./samples {
+  Piece, built, edited, english_to_german, french, german, random_sentence, random_token, sentence,
+  shorthand,
+}
 
 fn pair(source: Str, target: Str) -> Pair {
   Pair { source: sentence(source), target: sentence(target) }
@@ -382,8 +385,10 @@ test "a memory that's saved and read back gives the same suggestions" (
 }
 
 fn check_round_trips(memory: Memory) {
-  expect json.decode<Memory>(json.encode(memory)).entries() == memory.entries()
-  expect bytes.try_decode<Memory>(bytes.encode(memory))?.entries() == memory.entries()
+  from_json = json.decode<Memory>(json.encode(memory))
+  from_bytes = bytes.try_decode<Memory>(bytes.encode(memory))
+  expect from_json.entries() == memory.entries() and from_json.formats == memory.formats
+  expect from_bytes?.entries() == memory.entries() and from_bytes?.formats == memory.formats
 }
 
 test "tokens with any text are saved and read back" (entry: Entry) {
@@ -440,4 +445,97 @@ test "bytes that were saved earlier are still read, and written the same way" {
   expect codec.hex(bytes.encode(memory)) == saved_hex
   restored = try bytes.try_decode<Memory>(try codec.from_hex(saved_hex))
   expect restored.entries() == memory.entries()
+}
+
+fn invoice() -> Memory {
+  var memory = Memory.new()
+  memory.add(pair("pay 1,250.50 euros within 30 days", "binnen 30 Tagen 1.250,50 Euro zahlen"))
+  memory
+}
+
+test "formats can be set, changed and cleared, which changes no pair or date" (steps: Steps) {
+  var memory = after_steps(steps).0
+  before = memory.entries()
+  expect memory.formats is none
+  changes: List<Formats?> = [english_to_german, Formats { source: german, target: french }, none]
+  for formats in changes {
+    memory.set_formats(formats)
+    expect memory.formats == formats
+    expect memory.entries() == before
+    check_round_trips(memory)
+  }
+}
+
+test "any marks are either refused, or saved and read back" (decimal: Char, group: Char) {
+  target = NumberFormat("{decimal}", "{group}") catch _ {
+    expect decimal == group or [decimal, group].any(mark => mark is '0'..='9' | '+' | '-')
+    return
+  }
+
+  var memory = Memory.new()
+  memory.set_formats(Formats { source: french, target })
+  check_round_trips(memory)
+}
+
+const json_with_formats = `{"formats":{"source":{"decimal":".","group":","},`
+  + `"target":{"decimal":",","group":"."}},"entries":`
+  + saved_json
+  + `}`
+
+test "with formats, the JSON is an object that has them and the entries" {
+  var memory = json.decode<Memory>(saved_json)
+  memory.set_formats(english_to_german)
+  expect json.encode(memory) == json_with_formats
+  expect json.decode<Memory>(json_with_formats).formats == english_to_german
+}
+
+test "a saved memory doesn't open if one of its formats would be refused" {
+  for mark in [`","`, `""`, `".."`, `"5"`, `"-"`] {
+    expect json.try_decode<Memory>(json_with_formats.replace_first(`"."`, mark)) is none
+  }
+
+  var memory = Memory.new()
+  memory.set_formats(english_to_german)
+  for mark in [",", "5", "-"] {
+    expect bytes.try_decode<Memory>(bytes.encode(memory).replace(".", mark)) is none
+  }
+
+  expect bytes.try_decode<Memory>(bytes.encode(memory).replace(".", "'")) is not none
+}
+
+// The last version without formats wrote these.
+const invoice_hex = "a102f526fb9c82173228baa602503bd8f3c0658343706179c0766b48312c3235302e35"
+  + "30c06583456575726f73c065834677697468696ec0766b423330c065834464617973a6"
+  + "02503bd8f3c065834662696e6e656ec0766b423330c0658345546167656ec0766b4831"
+  + "2e3235302c3530c06583444575726fc06583467a61686c656e82a7667bc7e0e0"
+
+const invoice_json = `[{"pair":{"source":[{"kind":"word","text":"pay"},`
+  + `{"kind":"number","text":"1,250.50"},{"kind":"word","text":"euros"},`
+  + `{"kind":"word","text":"within"},{"kind":"number","text":"30"},{"kind":"word","text":"days"}],`
+  + `"target":[{"kind":"word","text":"binnen"},{"kind":"number","text":"30"},`
+  + `{"kind":"word","text":"Tagen"},{"kind":"number","text":"1.250,50"},`
+  + `{"kind":"word","text":"Euro"},{"kind":"word","text":"zahlen"}]},"context":{}}]`
+
+fn saved_invoices() -> List<Memory?> {
+  saved = codec.from_hex(invoice_hex) else panic("that's hex")
+  [bytes.try_decode<Memory>(saved), json.try_decode<Memory>(invoice_json)]
+}
+
+test "a memory that was saved before there were formats opens with none" {
+  restored = try each(saved_invoices())
+  expect restored.formats is none
+  expect restored.entries() == invoice().entries()
+}
+
+test "memories with and without formats can be saved inside another value" {
+  var formatted = invoice()
+  formatted.set_formats(english_to_german)
+  memories: List<Memory> = [Memory.new(), formatted, invoice()]
+  restored = try each(
+    bytes.try_decode<List<Memory>>(bytes.encode(memories)),
+    json.try_decode<List<Memory>>(json.encode(memories)),
+  )
+
+  expect restored.map(one => (one.formats, one.entries()))
+    == memories.map(one => (one.formats, one.entries()))
 }
