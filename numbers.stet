@@ -43,7 +43,7 @@ fn mark_of(text: Str) -> Char {
 pub data Reading { sign: Char?, whole: List<Char>, fraction: List<Char> }
 
 // Returns none unless the token is a number, and all of its text is in this format.
-internal fn NumberFormat.reading(self, token: Token) -> Reading? {
+fn NumberFormat.reading(self, token: Token) -> Reading? {
   claim result == @stated_reading(token)
 
   if token.kind != :number { return none }
@@ -56,6 +56,19 @@ internal fn NumberFormat.reading(self, token: Token) -> Reading? {
   if not (are_digits(whole) or is_grouped(whole, @group)) { return none }
   if point < unsigned.size and not are_digits(fraction) { return none }
   Reading { sign, whole: whole.filter(c => c.is_digit()), fraction }
+}
+
+// How a token reads on each side of a memory. With no formats, nothing reads.
+pub fn in_source(token: Token, formats: Formats?) -> Reading? {
+  claim result == stated_in_source(token, formats)
+
+  (try formats).source.reading(token)
+}
+
+pub fn in_target(token: Token, formats: Formats?) -> Reading? {
+  claim result == stated_in_target(token, formats)
+
+  (try formats).target.reading(token)
 }
 
 fn are_digits(chars: [Char]) -> Bool {
@@ -84,8 +97,21 @@ spec fn is_mark(text: Str) -> Bool {
   chars_of(text) is [mark] and mark is not '0'..='9' | '+' | '-'
 }
 
+pub spec fn stated_in_source(token: Token, formats: Formats?) -> Reading? {
+  if formats is some(both) { both.source.stated_reading(token) } else { none }
+}
+
+pub spec fn stated_in_target(token: Token, formats: Formats?) -> Reading? {
+  if formats is some(both) { both.target.stated_reading(token) } else { none }
+}
+
+pub spec fn read_alike(of_source: Token, of_target: Token, formats: Formats?) -> Bool {
+  stated_in_source(of_source, formats) is some(reading)
+    and stated_in_target(of_target, formats) == reading
+}
+
 // A number is an optional sign, a whole part, and optionally the decimal mark with digits.
-internal spec fn NumberFormat.stated_reading(self, token: Token) -> Reading? {
+spec fn NumberFormat.stated_reading(self, token: Token) -> Reading? {
   if token.kind == :number { @stated_signed(chars_of(token.text)) } else { none }
 }
 

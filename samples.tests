@@ -4,12 +4,15 @@ import random { Rng }
 import ./numbers { Formats, NumberFormat }
 import ./tokens { Kind, Token }
 
-// Reads a shorthand in which 12 is a number, @Ann is a name, <b> is a tag, and the rest are words.
+// Reads a shorthand in which 12 or -1 is a number, @Ann is a name, <b> is a tag, and the rest are
+// words.
 pub fn sentence(text: Str) -> List<Token> {
   text.words().map(piece => {
     if piece.strip_prefix("@") is some(name) { return Token { kind: :name, text: name } }
     if piece.starts_with("<") { return Token { kind: :tag, text: piece } }
-    Token { kind: if piece[0].is_digit() { :number } else { :word }, text: piece }
+    unsigned = piece.strip_prefix("+") else piece.trim_prefix("-")
+    is_number = unsigned.get(0) is some('0'..='9')
+    Token { kind: if is_number { :number } else { :word }, text: piece }
   })
 }
 

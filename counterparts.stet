@@ -1,0 +1,101 @@
+// Finds the tokens of a stored target that stand for a value of its source.
+
+import ./numbers { Formats, Reading, in_source, in_target, stated_in_source, stated_in_target }
+import ./tokens { Token }
+
+// A stored pair. Each change searches both of its sides, so their numbers are read in advance.
+pub type Stored {
+  pub readonly source: [Token],
+  pub readonly target: [Token],
+  pub readonly formats: Formats?,
+  source_readings: List<Reading?> = [],
+  target_readings: List<Reading?> = [],
+}
+  claim if @formats is not none {
+    @source_readings == @source.map(token => stated_in_source(token, @formats))
+      and @target_readings == @target.map(token => stated_in_target(token, @formats))
+  }
+
+pub fn Stored.new(source: [Token], target: [Token], formats: Formats?) -> Stored {
+  claim result.source == source and result.target == target and result.formats == formats
+
+  if formats is none { return Stored { source, target, formats } }
+  Stored {
+    source,
+    target,
+    formats,
+    source_readings: source.map(token => in_source(token, formats)),
+    target_readings: target.map(token => in_target(token, formats)),
+  }
+}
+
+pub fn Stored.count_in_source(self, value: Token) -> Int {
+  claim result == times_in(@source, value, @formats)
+
+  reading = in_source(value, @formats)
+  if reading is none { return @source.count(token => token == value) }
+  @source_readings.count(other => other == reading)
+}
+
+pub fn Stored.count_counterparts(self, value: Token) -> Int {
+  claim result == counterparts_in(@target, value, @formats)
+
+  reading = in_source(value, @formats)
+  alike = if reading is none { 0 } else { @target_readings.count(other => other == reading) }
+  if in_target(value, @formats) is not none { return alike }
+  alike + @target.count(token => token == value)
+}
+
+pub fn Stored.find_counterpart(self, value: Token) -> Size? {
+  claim (result is none) == (counterparts_in(@target, value, @formats) == 0)
+  claim if result is some(at) {
+    at < @target.size and is_counterpart(@target[at], value, @formats)
+  }
+
+  reading = in_source(value, @formats)
+  if reading is not none and @target_readings.find(reading) is some(at) { return at }
+  if in_target(value, @formats) is none { @target.find(value) } else { none }
+}
+
+// A number that only the target has was probably worked out from one of the source's, as for a
+// floor or a unit. It would go stale if that one changed, and any that do match may do so by
+// chance.
+pub fn Stored.has_converted_numbers(self) -> Bool {
+  claim result == has_new_number(@source, @target, @formats)
+
+  written = Set.of(@source.filter(token => token.kind == :number))
+  readings = Set.of(@source_readings)
+  @target.any(token => {
+    if token.kind != :number { return false }
+    reading = in_target(token, @formats)
+    if reading is none { not written.has(token) } else { not readings.has(reading) }
+  })
+}
+
+// They read alike, or the target's token is a copy that doesn't read. With no formats nothing
+// reads, and nor does a name or a tag, so the counterpart of any of those is just a copy.
+pub spec fn is_counterpart(token: Token, value: Token, formats: Formats?) -> Bool {
+  numbers.read_alike(value, token, formats)
+    or (token == value and stated_in_target(token, formats) is none)
+}
+
+// Whether two tokens of a source count as one value.
+pub spec fn is_repeat(a: Token, b: Token, formats: Formats?) -> Bool {
+  a == b
+    or (stated_in_source(a, formats) is some(reading) and stated_in_source(b, formats) == reading)
+}
+
+pub spec fn times_in(source: [Token], value: Token, formats: Formats?) -> Int {
+  source.count(token => is_repeat(token, value, formats))
+}
+
+pub spec fn counterparts_in(target: [Token], value: Token, formats: Formats?) -> Int {
+  target.count(token => is_counterpart(token, value, formats))
+}
+
+// Some number of the target is nobody's counterpart.
+pub spec fn has_new_number(source: [Token], target: [Token], formats: Formats?) -> Bool {
+  any token in target {
+    token.kind == :number and not any value in source { is_counterpart(token, value, formats) }
+  }
+}
