@@ -189,6 +189,7 @@ fn pairing_mark(
     :repeated_in_target => in_target > 1
     :converted_numbers => a.kind == :number and is_converted(source, target)
     :tags_differ => a.kind == :tag and keeps_tags
+    :number_format => false  // The model has no formats.
   })
 
   if doubts.first() is some(reason) { return :changed(a, b, reason) }

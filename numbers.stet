@@ -91,6 +91,35 @@ fn is_grouped(whole: [Char], mark: Char) -> Bool {
   are_digits(whole[..end]) and whole[0] != '0'
 }
 
+// Whether a new value would still say the same in this counterpart's place. A counterpart that
+// doesn't read is one that the translator copied, such as a label or a name.
+pub fn can_carry(current: Token, counterpart: Token, formats: Formats?) -> Bool {
+  claim result == fits(current, stated_in_target(counterpart, formats) is not none, formats)
+
+  if in_target(counterpart, formats) is not none { return in_source(current, formats) is not none }
+  as_copied = in_target(current, formats)
+  as_copied is none or as_copied == in_source(current, formats)
+}
+
+// Returns a new value as it's written in this counterpart's place.
+pub fn carried(current: Token, counterpart: Token, formats: Formats?) -> Token {
+  claim is_carried(result, current, counterpart, formats)
+
+  both = formats else return current
+  if both.target.reading(counterpart) is none { return current }
+  Token { ..current, text: Text.from_chars(current.text.char_list().map(c => both.for_target(c))) }
+}
+
+fn Formats.for_target(self, c: Char) -> Char {
+  if c == @source.decimal {
+    @target.decimal
+  } else if c == @source.group {
+    @target.group
+  } else {
+    c
+  }
+}
+
 spec fn chars_of(text: Str) -> [Char] { text.chars.remaining() }
 
 spec fn is_mark(text: Str) -> Bool {
@@ -108,6 +137,41 @@ pub spec fn stated_in_target(token: Token, formats: Formats?) -> Reading? {
 pub spec fn read_alike(of_source: Token, of_target: Token, formats: Formats?) -> Bool {
   stated_in_source(of_source, formats) is some(reading)
     and stated_in_target(of_target, formats) == reading
+}
+
+// In place of a counterpart that reads alike, a new number has to read in the source's format. The
+// copy that takes a label's place has to either not read in the target's, or read alike.
+pub spec fn fits(current: Token, replaces_alike: Bool, formats: Formats?) -> Bool {
+  if replaces_alike { return stated_in_source(current, formats) is not none }
+  stated_in_target(current, formats) is none or read_alike(current, current, formats)
+}
+
+// In place of a number that reads, each of the source's marks becomes the target's, and nothing
+// else changes. Any other value is copied.
+pub spec fn is_carried(
+  written: Token,
+  current: Token,
+  counterpart: Token,
+  formats: Formats?,
+) -> Bool {
+  written.kind == current.kind
+    and if formats is some(both) and stated_in_target(counterpart, formats) is not none {
+      both.is_rewriting(chars_of(current.text), chars_of(written.text))
+    } else {
+      written == current
+    }
+}
+
+spec fn Formats.is_rewriting(self, before: [Char], after: [Char]) -> Bool {
+  after.size == before.size and every at in 0..before.size {
+    if before[at] == @source.decimal {
+      after[at] == @target.decimal
+    } else if before[at] == @source.group {
+      after[at] == @target.group
+    } else {
+      after[at] == before[at]
+    }
+  }
 }
 
 // A number is an optional sign, a whole part, and optionally the decimal mark with digits.

@@ -3,7 +3,9 @@
 part proofs/repair
 
 import ./alignment { Step }
+import ./counterparts { Stored, counterparts_in, has_new_number, is_counterpart, times_in }
 import ./edits { least_cost, stated_change, stated_gap }
+import ./numbers { Formats, is_carried }
 import ./tokens { Kind, Token }
 
 // What became of one token of the old source, of the new sentence, or of one from each.
@@ -23,6 +25,7 @@ pub table Reason      | description: Str {
   repeated_in_target  | "the old target has that value more than once"
   converted_numbers   | "the old target has a number that the old source doesn't"
   tags_differ         | "the target's tags wouldn't be the new sentence's, in the same order"
+  number_format       | "the new number can't safely be written in the target's format"
 }
 
 pub fn Mark.needs_human(self) -> Bool {
@@ -35,106 +38,123 @@ pub fn Mark.needs_human(self) -> Bool {
 }
 
 // Returns marks that cover the old source and the new sentence, both in order.
-pub fn marks_for(source: [Token], target: [Token], sentence: [Token]) -> List<Mark> {
+pub fn marks_for(
+  source: [Token],
+  target: [Token],
+  sentence: [Token],
+  formats: Formats?,
+) -> List<Mark> {
   claim covers(result, source, sentence)
-  claim every mark in result { is_safe(mark, source, target) }
-  claim follow_the_rules(result, source, target, sentence)
+  claim every mark in result { is_safe(mark, source, target, formats) }
+  claim follow_the_rules(result, source, target, sentence, formats)
 
-  var marks = marks_one_by_one(source, target, sentence)
+  stored = Stored(source, target, formats)
+  var marks = marks_one_by_one(stored, sentence)
   spec proposed = marks
 
   // Nothing says which tag closes which, so the sentence's is the only new markup that we trust.
-  trial = repaired(target, marks)
+  trial = repaired(target, marks, formats)
   if tags_of(trial) != tags_of(sentence) { hold_back(edit marks, :tag, :tags_differ) }
-  if has_converted_numbers(source, target) { hold_back(edit marks, :number, :converted_numbers) }
+  if stored.has_converted_numbers() { hold_back(edit marks, :number, :converted_numbers) }
 
   proof holding_back_keeps_the_edits(proposed, marks, source, sentence)
   proof holding_back_keeps_the_proposals(proposed, marks)
-  proof repair_makes_the_proposals(trial, proposed, source, target, sentence)
+  proof repair_makes_the_proposals(trial, proposed, source, target, sentence, formats)
   prove trial == target.map(token => unless_held_back(token, marks))
   marks
 }
 
 // Judges each change by itself, whatever becomes of the others.
-fn marks_one_by_one(source: [Token], target: [Token], sentence: [Token]) -> List<Mark> {
-  claim covers(result, source, sentence)
-  claim every mark in result { is_safe(mark, source, target) }
-  claim are_right(result, Doubts {}, source, target, sentence)
+fn marks_one_by_one(stored: Stored, sentence: [Token]) -> List<Mark> {
+  spec source = stored.source
+  spec target = stored.target
+  spec formats = stored.formats
 
-  steps = alignment.align(source, sentence)
+  claim covers(result, source, sentence)
+  claim every mark in result { is_safe(mark, source, target, formats) }
+  claim are_right(result, Doubts {}, source, target, sentence, formats)
+
+  steps = alignment.align(stored.source, sentence)
   var marks = List<Mark>()
   for at, step in steps {
     invariant marks.flat_map(earlier_part) == steps[..at].flat_map(alignment.earlier_part)
     invariant marks.flat_map(current_part) == steps[..at].flat_map(alignment.current_part)
     invariant marks.sum(mark_cost) == steps[..at].sum(alignment.step_cost)
     invariant every k in 0..marks.size {
-      is_right(marks[k], is_certain_after(marks[..k], source, sentence), Doubts {}, source, target)
+      is_right(
+        marks[k],
+        is_certain_after(marks[..k], source, sentence),
+        Doubts {},
+        source,
+        target,
+        formats,
+      )
     }
 
-    marks.push(mark_for(step, source, target))
+    marks.push(mark_for(step, stored))
   }
 
   marks
 }
 
-fn mark_for(step: Step, source: [Token], target: [Token]) -> Mark {
+fn mark_for(step: Step, stored: Stored) -> Mark {
   match step {
     :removed(token) => :removed(token)
     :added(token) => :added(token)
-    :paired(earlier, current, is_certain) =>
-      mark_pairing(earlier, current, is_certain, source, target)
+    :paired(earlier, current, is_certain) => mark_pairing(earlier, current, is_certain, stored)
   }
 }
 
-fn mark_pairing(
-  earlier: Token,
-  current: Token,
-  is_certain: Bool,
-  source: [Token],
-  target: [Token],
-) -> Mark {
-  claim is_safe(result, source, target)
-  claim if source.has(earlier) { is_right(result, is_certain, Doubts {}, source, target) }
-  claim (result is :replaced(_, _, _))
-    == (is_certain and earlier != current and is_unambiguous(earlier, current, source, target))
+fn mark_pairing(earlier: Token, current: Token, is_certain: Bool, stored: Stored) -> Mark {
+  spec source = stored.source
+  spec target = stored.target
+  spec formats = stored.formats
+
+  claim is_safe(result, source, target, formats)
+  claim if source.has(earlier) {
+    is_right(result, is_certain, Doubts {}, source, target, formats)
+  }
+
+  claim (result is :replaced(_, _, _) | :changed(_, _, :number_format))
+    == (is_certain
+      and earlier != current
+      and is_unambiguous(earlier, current, source, target, formats))
 
   if earlier == current { return :same(earlier) }
   if not earlier.is_replaceable_by(current) { return :changed(earlier, current, :wording) }
   if not is_certain { return :changed(earlier, current, :unclear_pairing) }
-  if source.count(token => token == earlier) != 1 {
-    return :changed(earlier, current, :repeated_in_source)
-  }
+  if stored.count_in_source(earlier) != 1 { return :changed(earlier, current, :repeated_in_source) }
 
-  target_at = target.find(earlier) else return :changed(earlier, current, :missing_from_target)
-  if target.count(token => token == earlier) > 1 {
+  at = stored.find_counterpart(earlier) else return :changed(earlier, current, :missing_from_target)
+  if stored.count_counterparts(earlier) > 1 {
     return :changed(earlier, current, :repeated_in_target)
   }
 
-  :replaced(earlier, current, target_at)
+  if not numbers.can_carry(current, stored.target[at], stored.formats) {
+    return :changed(earlier, current, :number_format)
+  }
+
+  :replaced(earlier, current, at)
 }
 
 fn tags_of(tokens: [Token]) -> List<Token> { tokens.filter(token => token.kind == :tag) }
 
-// A number that only the target has was probably worked out from one of the source's, as for a
-// floor or a unit. It would go stale if that one changed, and any that do match may do so by
-// chance.
-fn has_converted_numbers(source: [Token], target: [Token]) -> Bool {
-  claim result == has_new_number(source, target)
-
-  numbers = Set.of(source.filter(token => token.kind == :number))
-  target.any(token => token.kind == :number and not numbers.has(token))
-}
-
-// Leaves every replacement of this kind of value for a person.
+// Leaves every replacement of this kind of value for a person. The reason also takes the place of
+// number_format, which comes after it.
 fn hold_back(edit marks: List<Mark>, kind: Kind, reason: Reason) {
   claim marks.size == (old marks).size
   claim every at, mark in old marks {
     marks[at]
-      == if mark is :replaced(a, b, _) and a.kind == kind { :changed(a, b, reason) } else { mark }
+      == if mark is :replaced(a, b, _) | :changed(a, b, :number_format) and a.kind == kind {
+        :changed(a, b, reason)
+      } else {
+        mark
+      }
   }
 
   for edit mark in marks {
-    if mark is :replaced(earlier, current, _) and earlier.kind == kind {
+    if mark is :replaced(earlier, current, _) | :changed(earlier, current, :number_format)
+        and earlier.kind == kind {
       mark = :changed(earlier, current, reason)
     }
   }
@@ -142,16 +162,18 @@ fn hold_back(edit marks: List<Mark>, kind: Kind, reason: Reason) {
 
 // Returns the target with the marks' replacements made. Their positions were all found in the old
 // target, so two values can trade places.
-pub fn repaired(target: [Token], marks: [Mark]) -> List<Token> {
+pub fn repaired(target: [Token], marks: [Mark], formats: Formats?) -> List<Token> {
   proved require every mark in marks {
     if mark is :replaced(_, _, at) { at < target.size }
   }
 
-  claim is_repair(result, target, marks)
+  claim is_repair(result, target, marks, formats)
 
   var tokens = copy target
   for mark in marks {
-    if mark is :replaced(_, current, target_at) { tokens[target_at] = current }
+    if mark is :replaced(_, current, at) {
+      tokens[at] = numbers.carried(current, target[at], formats)
+    }
   }
 
   tokens
@@ -184,18 +206,15 @@ pub spec fn follow_the_rules(
   source: [Token],
   target: [Token],
   sentence: [Token],
+  formats: Formats?,
 ) -> Bool {
   doubts = Doubts {
-    converted_numbers: has_new_number(source, target),
+    converted_numbers: has_new_number(source, target, formats),
     tags_differ: of_kind(target.map(token => unless_held_back(token, marks)), :tag)
       != of_kind(sentence, :tag),
   }
 
-  are_right(marks, doubts, source, target, sentence)
-}
-
-spec fn has_new_number(source: [Token], target: [Token]) -> Bool {
-  any token in target { token.kind == :number and not source.has(token) }
+  are_right(marks, doubts, source, target, sentence, formats)
 }
 
 // What a token of the target would become if only the first five reasons counted.
@@ -227,9 +246,17 @@ spec fn are_right(
   source: [Token],
   target: [Token],
   sentence: [Token],
+  formats: Formats?,
 ) -> Bool {
   marks.sum(mark_cost) == least_cost(source, sentence, 0, 0) and every at in 0..marks.size {
-    is_right(marks[at], is_certain_after(marks[..at], source, sentence), doubts, source, target)
+    is_right(
+      marks[at],
+      is_certain_after(marks[..at], source, sentence),
+      doubts,
+      source,
+      target,
+      formats,
+    )
   }
 }
 
@@ -255,11 +282,13 @@ spec fn is_right(
   doubts: Doubts,
   source: [Token],
   target: [Token],
+  formats: Formats?,
 ) -> Bool {
   match mark {
-    :replaced(a, b, _) => a != b and first_reason(a, b, is_certain, doubts, source, target) is none
+    :replaced(a, b, _) =>
+      a != b and first_reason(a, b, is_certain, doubts, source, target, formats) is none
     :changed(a, b, reason) =>
-      a != b and first_reason(a, b, is_certain, doubts, source, target) == reason
+      a != b and first_reason(a, b, is_certain, doubts, source, target, formats) == reason
     :same(_) | :removed(_) | :added(_) => true
   }
 }
@@ -271,51 +300,69 @@ spec fn first_reason(
   doubts: Doubts,
   source: [Token],
   target: [Token],
+  formats: Formats?,
 ) -> Reason? {
   if earlier.kind == :word or current.kind != earlier.kind { return :wording }
   if not is_certain { return :unclear_pairing }
-  if source.count(token => token == earlier) > 1 { return :repeated_in_source }
-  if not target.has(earlier) { return :missing_from_target }
-  if target.count(token => token == earlier) > 1 { return :repeated_in_target }
+  if times_in(source, earlier, formats) > 1 { return :repeated_in_source }
+  if counterparts_in(target, earlier, formats) == 0 { return :missing_from_target }
+  if counterparts_in(target, earlier, formats) > 1 { return :repeated_in_target }
   if earlier.kind == :number and doubts.converted_numbers { return :converted_numbers }
   if earlier.kind == :tag and doubts.tags_differ { return :tags_differ }
+  replaces_alike = any token in target { numbers.read_alike(earlier, token, formats) }
+  if not numbers.fits(current, replaces_alike, formats) { return :number_format }
   none
 }
 
-// If the mark is a replacement, it's unambiguous and it points at the old value in the target.
-pub spec fn is_safe(mark: Mark, source: [Token], target: [Token]) -> Bool {
+// If the mark is a replacement, it's unambiguous and it points at the old value's counterpart.
+pub spec fn is_safe(mark: Mark, source: [Token], target: [Token], formats: Formats?) -> Bool {
   if mark is :replaced(earlier, current, at) {
-    is_unambiguous(earlier, current, source, target) and at < target.size and target[at] == earlier
+    is_unambiguous(earlier, current, source, target, formats)
+      and at < target.size
+      and is_counterpart(target[at], earlier, formats)
   } else {
     true
   }
 }
 
-spec fn is_unambiguous(earlier: Token, current: Token, source: [Token], target: [Token]) -> Bool {
+spec fn is_unambiguous(
+  earlier: Token,
+  current: Token,
+  source: [Token],
+  target: [Token],
+  formats: Formats?,
+) -> Bool {
   earlier.kind != :word
     and current.kind == earlier.kind
-    and source.count(token => token == earlier) == 1
-    and target.count(token => token == earlier) == 1
+    and times_in(source, earlier, formats) == 1
+    and counterparts_in(target, earlier, formats) == 1
 }
 
 // A position that a mark replaces has the new value, and every other position is untouched.
-pub spec fn is_repair(tokens: [Token], target: [Token], marks: [Mark]) -> Bool {
+pub spec fn is_repair(tokens: [Token], target: [Token], marks: [Mark], formats: Formats?) -> Bool {
   tokens.size == target.size and every position in 0..target.size {
     if any mark in marks { mark is :replaced(_, _, at) and at == position } {
-      any mark in marks { puts(mark, tokens[position], position) }
+      any mark in marks {
+        mark is :replaced(_, current, at)
+          and at == position
+          and is_carried(tokens[position], current, target[position], formats)
+      }
     } else {
       tokens[position] == target[position]
     }
   }
 }
 
-spec fn puts(mark: Mark, token: Token, position: Int) -> Bool {
-  mark is :replaced(_, current, at) and at == position and current == token
-}
-
 // Nobody is told that a value was carried over when the target doesn't have it.
-pub spec fn has_new_values(tokens: [Token], marks: [Mark]) -> Bool {
+pub spec fn has_new_values(
+  tokens: [Token],
+  target: [Token],
+  marks: [Mark],
+  formats: Formats?,
+) -> Bool {
   every mark in marks {
-    if mark is :replaced(_, current, at) { tokens.get(at) == current }
+    if mark is :replaced(_, current, at) {
+      at < tokens.size and at < target.size and is_carried(tokens[at], current, target[at], formats)
+    }
   }
 }

@@ -1,11 +1,11 @@
 import random
 import ./model
-import ./samples { Short, built, edited, random_sentence, sentence, shorthand }
+import ./samples { Short, built, edited, english_to_german, random_sentence, sentence, shorthand }
 
 // Returns the repaired target, and then each difference that's left for a person.
-fn reuse(source: Str, target: Str, current: Str) -> Text {
-  marks = marks_for(sentence(source), sentence(target), sentence(current))
-  var text = shorthand(repaired(sentence(target), marks))
+fn reuse(source: Str, target: Str, current: Str, formats: Formats? = none) -> Text {
+  marks = marks_for(sentence(source), sentence(target), sentence(current), formats)
+  var text = shorthand(repaired(sentence(target), marks, formats))
   for mark in marks.filter(mark => mark.needs_human()) {
     text += match mark {
       :changed(earlier, _, reason) => " [{earlier.text}: {reason.name}]"
@@ -59,8 +59,8 @@ test "a value that the target spells another way is left alone" {
 test "a converted number that's stored as a word is left for a person" {
   source = sentence("from floor 2 to floor 3")
   target = sentence("vom 1 zum 2 Stock").map(token => Token { ..token, kind: :word })
-  marks = marks_for(source, target, sentence("from floor 5 to floor 3"))
-  expect repaired(target, marks) == target
+  marks = marks_for(source, target, sentence("from floor 5 to floor 3"), none)
+  expect repaired(target, marks, none) == target
   expect marks[2] is :changed(_, _, :missing_from_target)
 }
 
@@ -118,12 +118,42 @@ test "if several reasons apply, the first is given" {
   expect reuse("pay 5", "5 , ja 5 , also 8", "pay 7") == "5 , ja 5 , also 8 [5: repeated_in_target]"
 }
 
+fn to_german(source: Str, target: Str, current: Str) -> Text {
+  reuse(source, target, current, english_to_german)
+}
+
+test "number_format comes after every other reason" {
+  expect to_german("pay 5", "zahle 5", "pay 1,05") == "zahle 5 [5: number_format]"
+  expect to_german("pay 5", "zahle 5 ( 8 )", "pay 1,05") == "zahle 5 ( 8 ) [5: converted_numbers]"
+  expect to_german("pay 5", "5 ja 5", "pay 1,05") == "5 ja 5 [5: repeated_in_target]"
+  expect Reason.all.last() == :number_format
+}
+
+test "tags that are held back don't change a number's reason" {
+  expect to_german("<b> 5", "<b> 5 <br>", "<i> 1,05")
+    == "<b> 5 <br> [<b>: tags_differ] [5: number_format]"
+}
+
+test "a label isn't replaced by a number that only the target's format reads" {
+  expect to_german("see 3.2", "siehe 3.2", "see 1,05") == "siehe 3.2 [3.2: number_format]"
+}
+
+test "a label that looks like a quantity is taken for one, unless it's stored as a name" {
+  expect to_german("section 3", "Abschnitt 3", "section 3.2") == "Abschnitt 3,2"
+  expect to_german("section @3", "Abschnitt @3", "section @3.2") == "Abschnitt @3.2"
+}
+
+test "a number that didn't change is never rewritten" {
+  expect to_german("1,000 by 2.5 for 7", "1000 mal 2.5 für 7", "1,000 by 2.5 for +8.5")
+    == "1000 mal 2.5 für +8,5"
+}
+
 fn check_against_model(source: [Token], target: [Token], current: [Token]) {
-  marks = marks_for(source, target, current)
+  marks = marks_for(source, target, current, none)
   script = model.script_of(marks)
   expect script.cost == model.consensus(source, current).cost
   expect marks == model.marks(source, target, current, script.pairings)
-  expect repaired(target, marks) == model.repaired(source, target, current)
+  expect repaired(target, marks, none) == model.repaired(source, target, current)
 }
 
 test "the repair agrees with the model" (earlier: Short, extra: Short, current: Short) {

@@ -7,6 +7,7 @@ pub module
 import bytes { Bytes }
 import format { Levels, Reader }
 import json { Json }
+import ./counterparts { is_counterpart }
 import ./edits
 import ./numbers
 import ./ranking { Fit }
@@ -314,7 +315,7 @@ pub fn Memory.suggest(
 
   claim result.size <= limit
   claim every found in result { @has(found.pair) and found.score >= min_score }
-  claim every found in result { is_faithful(found, sentence) }
+  claim every found in result { is_faithful(found, sentence, @formats) }
   claim every found in result {
     @pairs.get(found.pair) is some(details) and found.matching_sides == details.most_sides(context)
   }
@@ -356,7 +357,7 @@ pub fn Memory.suggest(
   }
 
   // Nobody is handed a target whose numbers are only partly converted.
-  claim every found in result { keeps_converted_numbers(found) }
+  claim every found in result { keeps_converted_numbers(found, @formats) }
 
   // Nor markup that neither they nor the translator wrote.
   claim every found in result { has_whole_markup(found, sentence) }
@@ -375,8 +376,9 @@ pub fn Memory.suggest(
     }
   }
 
-  candidates.first_items(limit)
-    .map(candidate => suggestion(@pairs.key_at(candidate.position), candidate.fit, sentence))
+  candidates.first_items(limit).map(
+    candidate => suggestion(@pairs.key_at(candidate.position), candidate.fit, sentence, @formats)
+  )
 }
 
 // A stored pair that's close enough to be suggested.
@@ -441,44 +443,56 @@ fn Details.closest_to(self, context: Context) -> (Sides, Int) {
   best
 }
 
-fn suggestion(pair: Pair, fit: Fit, sentence: [Token]) -> Suggestion {
+fn suggestion(pair: Pair, fit: Fit, sentence: [Token], formats: Formats?) -> Suggestion {
   proved require fit.score == ranking.stated_score(pair.source, sentence, fit.matching_sides)
-  claim is_faithful(result, sentence)
+  claim is_faithful(result, sentence, formats)
   claim if result.score == 100 { is_as_stored(result) }
-  claim keeps_converted_numbers(result)
+  claim keeps_converted_numbers(result, formats)
   claim has_whole_markup(result, sentence)
   claim result.pair == pair
   claim result.score == fit.score and result.matching_sides == fit.matching_sides
 
-  marks = repair.marks_for(pair.source, pair.target, sentence)
-  target = repair.repaired(pair.target, marks)
-  proof repair.replacements_never_collide(marks, pair.source, pair.target, sentence)
-  proof repair.identical_sentences_have_no_differences(marks, pair.source, pair.target, sentence)
-  proof repair.unreplaced_kind_is_kept(:number, target, marks, pair.source, pair.target)
-  proof repair.unreplaced_kind_is_kept(:tag, target, marks, pair.source, pair.target)
-  proof repair.replaced_tags_match_the_sentence(target, marks, pair.source, pair.target, sentence)
+  marks = repair.marks_for(pair.source, pair.target, sentence, formats)
+  target = repair.repaired(pair.target, marks, formats)
+  proof repair.replacements_never_collide(marks, pair.source, pair.target, sentence, formats)
+  proof repair.identical_sentences_have_no_differences(
+    marks, pair.source, pair.target, sentence, formats,
+  )
+  proof repair.unreplaced_kind_is_kept(:number, target, marks, pair.source, pair.target, formats)
+  proof repair.unreplaced_kind_is_kept(:tag, target, marks, pair.source, pair.target, formats)
+  proof repair.replaced_tags_match_the_sentence(
+    target, marks, pair.source, pair.target, sentence, formats,
+  )
   Suggestion { pair, score: fit.score, matching_sides: fit.matching_sides, target, marks }
 }
 
-spec fn is_faithful(found: Suggestion, sentence: [Token]) -> Bool {
+spec fn is_faithful(found: Suggestion, sentence: [Token], formats: Formats?) -> Bool {
   (found.score == 100) == (found.pair.source == sentence)
     and found.score == ranking.stated_score(found.pair.source, sentence, found.matching_sides)
     and repair.covers(found.marks, found.pair.source, sentence)
-    and (every mark in found.marks { repair.is_safe(mark, found.pair.source, found.pair.target) })
-    and repair.follow_the_rules(found.marks, found.pair.source, found.pair.target, sentence)
-    and repair.is_repair(found.target, found.pair.target, found.marks)
-    and repair.has_new_values(found.target, found.marks)
+    and (every mark in found.marks {
+      repair.is_safe(mark, found.pair.source, found.pair.target, formats)
+    })
+    and repair.follow_the_rules(
+      found.marks, found.pair.source, found.pair.target, sentence, formats,
+    )
+    and repair.is_repair(found.target, found.pair.target, found.marks, formats)
+    and repair.has_new_values(found.target, found.pair.target, found.marks, formats)
 }
 
 spec fn is_as_stored(found: Suggestion) -> Bool {
   found.target == found.pair.target and every mark in found.marks { mark is :same(_) }
 }
 
-// If the old target has a number that its source doesn't, its numbers come back as they were, and
-// no change to a number is passed off as done.
-spec fn keeps_converted_numbers(found: Suggestion) -> Bool {
+// If the old target has a number that's nobody's counterpart, its numbers come back as they were,
+// and no change to a number is passed off as done.
+spec fn keeps_converted_numbers(found: Suggestion, formats: Formats?) -> Bool {
   old_numbers = repair.of_kind(found.pair.target, :number)
-  if every token in old_numbers { found.pair.source.has(token) } { return true }
+  are_all_found = every token in old_numbers {
+    any value in found.pair.source { is_counterpart(token, value, formats) }
+  }
+
+  if are_all_found { return true }
   repair.of_kind(found.target, :number) == old_numbers and every mark in found.marks {
     if mark is :replaced(earlier, current, _) {
       earlier.kind != :number and current.kind != :number

@@ -59,9 +59,14 @@ test "each kind of difference needs a person, and a replacement doesn't" {
 }
 
 // Asks a memory of one pair. Returns the score and the target, and then each mark that isn't :same.
-fn lookup(stored: Pair, asked: Str) -> List<Text> {
+fn lookup(stored: Pair, asked: Str, formats: Formats? = none) -> List<Text> {
   var memory = Memory.new()
+  memory.set_formats(formats)
   memory.add(stored)
+  answer_to(memory, asked)
+}
+
+fn answer_to(memory: Memory, asked: Str) -> List<Text> {
   found = memory.suggest(sentence(asked))
   var lines = listed(found)
   for mark in found[0].marks {
@@ -525,6 +530,7 @@ test "a memory that was saved before there were formats opens with none" {
   restored = try each(saved_invoices())
   expect restored.formats is none
   expect restored.entries() == invoice().entries()
+  check_invoice_without_formats(restored)
 }
 
 test "memories with and without formats can be saved inside another value" {
@@ -538,4 +544,113 @@ test "memories with and without formats can be saved inside another value" {
 
   expect restored.map(one => (one.formats, one.entries()))
     == memories.map(one => (one.formats, one.entries()))
+}
+
+fn check_invoice_without_formats(memory: Memory) {
+  expect answer_to(memory, "pay 12,300.70 euros within 14 days") == [
+    "91 binnen 30 Tagen 1.250,50 Euro zahlen",
+    "1,250.50 to 12,300.70: missing_from_target",
+    "30 to 14: converted_numbers",
+  ]
+}
+
+test "an amount is carried over in the target's format, saved or not, until that's cleared" {
+  var original = invoice()
+  original.set_formats(english_to_german)
+  var memory = try each(
+    some(original),
+    bytes.try_decode<Memory>(bytes.encode(original)),
+    json.try_decode<Memory>(json.encode(original)),
+  )
+
+  expect memory.formats == english_to_german
+  expect answer_to(memory, "pay 12,300.70 euros within 14 days") == [
+    "91 binnen 14 Tagen 12.300,70 Euro zahlen",
+    "1,250.50 to 12,300.70: replaced",
+    "30 to 14: replaced",
+    "needs nobody",
+  ]
+
+  expect memory.suggest(sentence("pay 12,300.70 euros within 14 days"))[0].marks[1]
+    == :replaced(number("1,250.50"), number("12,300.70"), 3)
+  expect answer_to(memory, "pay 1250.50 euros within 30 days")
+    == ["95 binnen 30 Tagen 1250,50 Euro zahlen", "1,250.50 to 1250.50: replaced", "needs nobody"]
+
+  memory.set_formats(none)
+  check_invoice_without_formats(memory)
+}
+
+fn new_balance(amount: Str) -> List<Text> {
+  balance = pair("the balance is 950 euros", "der Saldo beträgt 950 Euro")
+  lookup(balance, "the balance is {amount} euros", english_to_german)
+}
+
+test "a new number keeps its sign, its digits and its grouping" {
+  (amount, written) = each(
+    ("1,050", "1.050"),
+    ("2025", "2025"),
+    ("-0.50", "-0,50"),
+    ("007", "007"),
+    ("123,456,789,012,345,678,901.10", "123.456.789.012.345.678.901,10"),
+  )
+
+  expect new_balance(amount)
+    == ["95 der Saldo beträgt {written} Euro", "950 to {amount}: replaced", "needs nobody"]
+}
+
+test "one that doesn't read in the source's format is left for a person" {
+  amount = each("1,05", "0,500", "10:30")
+  expect new_balance(amount) == ["95 der Saldo beträgt 950 Euro", "950 to {amount}: number_format"]
+}
+
+test "a number's counterpart is the one that reads alike, and not the one that looks alike" {
+  recipe = pair("mix 1,500 g with 1.500 l", "1.500 g mit 1,500 l mischen")
+  expect lookup(recipe, "mix 2,000 g with 1.500 l", english_to_german)
+    == ["95 2.000 g mit 1,500 l mischen", "1,500 to 2,000: replaced", "needs nobody"]
+}
+
+fn new_section(section: Str) -> List<Text> {
+  reference = pair("see section 3.2 on page 14", "siehe Abschnitt 3.2 auf Seite 14")
+  lookup(reference, "see section {section} on page 15", english_to_german)
+}
+
+test "a number that replaces a label is copied" {
+  section = each("4.1", "4.1.2", "4")
+  expect new_section(section) == [
+    "91 siehe Abschnitt {section} auf Seite 15",
+    "3.2 to {section}: replaced",
+    "14 to 15: replaced",
+    "needs nobody",
+  ]
+}
+
+test "a copy that would read as another number is left for a person, and holds nothing back" {
+  expect new_section("4.100")
+    == ["91 siehe Abschnitt 3.2 auf Seite 15", "3.2 to 4.100: number_format", "14 to 15: replaced"]
+}
+
+test "two numbers of a source that read alike are a repeated one" {
+  parts = pair("send 1,000 of 1000 parts", "1.000 Teile senden")
+  expect lookup(parts, "send 900 of 1000 parts", english_to_german)
+    == ["95 1.000 Teile senden", "1,000 to 900: repeated_in_source"]
+}
+
+test "a number needs exactly one counterpart, in a target whose numbers all are one" {
+  (target, reason) = each(
+    ("2,50 cm schneiden", "missing_from_target"),
+    ("2,5 cm ( 2.5 ) schneiden", "repeated_in_target"),
+    ("2,5 cm ( 25 mm ) schneiden", "converted_numbers"),
+  )
+
+  expect lookup(pair("cut 2.5 cm", target), "cut 3.5 cm", english_to_german)
+    == ["91 {target}", "2.5 to 3.5: {reason}"]
+}
+
+test "a number that's grouped with spaces is still one token" {
+  var memory = Memory.new()
+  memory.add(pair("noch 1.000 Stück", "encore 1000 pièces"))
+  memory.set_formats(Formats { source: german, target: french })
+  found = memory.suggest(sentence("noch 12.500,5 Stück"))[0]
+  expect found.score == 91 and not found.needs_human()
+  expect found.target == [word("encore"), number("12\u{202f}500,5"), word("pièces")]
 }

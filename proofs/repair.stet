@@ -8,8 +8,10 @@ pub proof fn replacements_never_collide(
   source: [Token],
   target: [Token],
   sentence: [Token],
+  formats: Formats?,
 ) {
-  require covers(marks, source, sentence), every mark in marks { is_safe(mark, source, target) }
+  require covers(marks, source, sentence),
+    every mark in marks { is_safe(mark, source, target, formats) }
   claim every j in 0..marks.size {
     every i in 0..j { not collide(marks[i], marks[j]) }
   }
@@ -36,8 +38,9 @@ pub proof fn identical_sentences_have_no_differences(
   source: [Token],
   target: [Token],
   sentence: [Token],
+  formats: Formats?,
 ) {
-  require follow_the_rules(marks, source, target, sentence)
+  require follow_the_rules(marks, source, target, sentence, formats)
   claim if source == sentence {
     every mark in marks { mark is :same(_) }
   }
@@ -97,14 +100,16 @@ proof fn repair_makes_the_proposals(
   source: [Token],
   target: [Token],
   sentence: [Token],
+  formats: Formats?,
 ) {
-  require covers(marks, source, sentence), every mark in marks { is_safe(mark, source, target) }
-  require is_repair(tokens, target, marks)
+  require covers(marks, source, sentence),
+    every mark in marks { is_safe(mark, source, target, formats) }
+  require is_repair(tokens, target, marks, formats)
   claim every at in 0..target.size {
     is_held_back(target[at], marks) or tokens[at] == unless_held_back(target[at], marks)
   }
 
-  replacements_never_collide(marks, source, target, sentence)
+  replacements_never_collide(marks, source, target, sentence, formats)
 }
 
 spec fn is_held_back(token: Token, marks: [Mark]) -> Bool {
@@ -120,9 +125,12 @@ pub proof fn replaced_tags_match_the_sentence(
   source: [Token],
   target: [Token],
   sentence: [Token],
+  formats: Formats?,
 ) {
-  require covers(marks, source, sentence), every mark in marks { is_safe(mark, source, target) }
-  require is_repair(tokens, target, marks), follow_the_rules(marks, source, target, sentence)
+  require covers(marks, source, sentence),
+    every mark in marks { is_safe(mark, source, target, formats) }
+  require is_repair(tokens, target, marks, formats),
+    follow_the_rules(marks, source, target, sentence, formats)
   claim if replaces_any(marks, :tag) { of_kind(tokens, :tag) == of_kind(sentence, :tag) } by {
     trial = target.map(token => unless_held_back(token, marks))
     prove every mark in marks {
@@ -131,7 +139,7 @@ pub proof fn replaced_tags_match_the_sentence(
       }
     }
 
-    repair_makes_the_proposals(tokens, marks, source, target, sentence)
+    repair_makes_the_proposals(tokens, marks, source, target, sentence, formats)
     other_kinds_are_ignored(:tag, tokens, trial)
   }
 }
@@ -147,8 +155,10 @@ pub proof fn unreplaced_kind_is_kept(
   marks: [Mark],
   source: [Token],
   target: [Token],
+  formats: Formats?,
 ) {
-  require is_repair(tokens, target, marks), every mark in marks { is_safe(mark, source, target) }
+  require is_repair(tokens, target, marks, formats),
+    every mark in marks { is_safe(mark, source, target, formats) }
   claim if not replaces_any(marks, kind) { of_kind(tokens, kind) == of_kind(target, kind) } by {
     other_kinds_are_ignored(kind, tokens, target)
   }
