@@ -1,6 +1,6 @@
 // A slow, plain version of the rules in README.md, which calls nothing of the package's.
 
-import ./numbers { NumberFormat, Reading }
+import ./numbers { Formats, NumberFormat, Reading }
 import ./repair { Mark, Reason }
 import ./samples { Short, built }
 import ./tokens { Token }
@@ -106,12 +106,62 @@ fn is_digits(text: Str) -> Bool {
   text != "" and text.bytes.all(byte => "0123456789".has(byte))
 }
 
+fn read_alike(a: Token, a_format: NumberFormat, b: Token, b_format: NumberFormat) -> Bool {
+  reading(a, a_format) is not none and reading(a, a_format) == reading(b, b_format)
+}
+
+fn is_label(token: Token, value: Token, formats: Formats) -> Bool {
+  token == value and reading(token, formats.target) is none
+}
+
+fn is_counterpart(token: Token, value: Token, formats: Formats?) -> Bool {
+  both = formats else return token == value
+  read_alike(value, both.source, token, both.target) or is_label(token, value, both)
+}
+
+fn is_repeated(value: Token, source: [Token], formats: Formats?) -> Bool {
+  1 < source.count(other => {
+    other == value or (formats is some(both) and read_alike(value, both.source, other, both.source))
+  })
+}
+
+// What takes the counterpart's place when one value changes to another, if anything may.
+fn written(earlier: Token, current: Token, counterpart: Token, formats: Formats?) -> Token? {
+  both = formats else return current
+  if current.kind != :number { return current }
+  if is_label(counterpart, earlier, both) {
+    if reading(current, both.target) is none { return current }
+    return if read_alike(current, both.source, current, both.target) { current } else { none }
+  }
+
+  is_grouped = current.text.contains("{both.source.group}")
+  Token { kind: :number, text: spelled(try reading(current, both.source), is_grouped, both.target) }
+}
+
+fn spelled(number: Reading, is_grouped: Bool, format: NumberFormat) -> Text {
+  var text = if number.sign is some(sign) { "{sign}" } else { "" }
+  for at, digit in number.whole {
+    if is_grouped and at > 0 and (number.whole.size - at) % 3 == 0 { text.push_char(format.group) }
+    text.push_char(digit)
+  }
+
+  if number.fraction.is_empty() { return text }
+  "{text}{format.decimal}{Text.from_chars(number.fraction)}"
+}
+
 // Replaces all that it can, and then puts back each kind of value that's in doubt.
-pub fn repaired(source: [Token], target: [Token], sentence: [Token]) -> List<Token> {
-  var tokens = each_replaced(source, target, sentence, consensus(source, sentence).pairings)
+pub fn repaired(
+  source: [Token],
+  target: [Token],
+  sentence: [Token],
+  formats: Formats?,
+) -> List<Token> {
+  certain = consensus(source, sentence).pairings
+  var tokens = each_replaced(source, target, sentence, certain, formats)
+  keeps_numbers = is_converted(source, target, formats)
   keeps_tags = tags_differ(tokens, sentence)
   for at, token in target {
-    if token.kind == :number and is_converted(source, target) { tokens[at] = token }
+    if token.kind == :number and keeps_numbers { tokens[at] = token }
     if token.kind == :tag and keeps_tags { tokens[at] = token }
   }
 
@@ -124,21 +174,28 @@ fn each_replaced(
   target: [Token],
   sentence: [Token],
   pairings: [(Int, Int)],
+  formats: Formats?,
 ) -> List<Token> {
   target.map(token => {
-    is_alone =
-      source.count(other => other == token) == 1 and target.count(other => other == token) == 1
-    if token.kind == :word or not is_alone { return token }
+    if token.kind == :word { return token }
     for (i, j) in pairings {
-      if source[i] == token and sentence[j].kind == token.kind { return sentence[j] }
+      if is_counterpart(token, source[i], formats)
+          and sentence[j].kind == token.kind
+          and sentence[j] != source[i]
+          and not is_repeated(source[i], source, formats)
+          and target.count(other => is_counterpart(other, source[i], formats)) == 1 {
+        return written(source[i], sentence[j], token, formats) else token
+      }
     }
 
     token
   })
 }
 
-fn is_converted(source: [Token], target: [Token]) -> Bool {
-  not target.all(token => token.kind != :number or source.has(token))
+fn is_converted(source: [Token], target: [Token], formats: Formats?) -> Bool {
+  not target.all(token => {
+    token.kind != :number or source.any(value => is_counterpart(token, value, formats))
+  })
 }
 
 fn tags_differ(a: [Token], b: [Token]) -> Bool {
@@ -152,16 +209,25 @@ pub fn marks(
   target: [Token],
   sentence: [Token],
   pairings: [(Int, Int)],
+  formats: Formats?,
 ) -> List<Mark> {
   certain = consensus(source, sentence).pairings
-  keeps_tags = tags_differ(each_replaced(source, target, sentence, certain), sentence)
+  keeps_tags = tags_differ(each_replaced(source, target, sentence, certain, formats), sentence)
   var made = List<Mark>(), next = (0, 0)
   for (i, j) in pairings + [(source.size, sentence.size)] {
     for token in source[next.0..i] { made.push(:removed(token)) }
     for token in sentence[next.1..j] { made.push(:added(token)) }
     if i < source.size {
       made.push(
-        pairing_mark(source[i], sentence[j], certain.has((i, j)), keeps_tags, source, target)
+        pairing_mark(
+          source[i],
+          sentence[j],
+          certain.has((i, j)),
+          keeps_tags,
+          source,
+          target,
+          formats,
+        )
       )
     }
 
@@ -178,22 +244,23 @@ fn pairing_mark(
   keeps_tags: Bool,
   source: [Token],
   target: [Token],
+  formats: Formats?,
 ) -> Mark {
   if a == b { return :same(a) }
-  in_target = target.count(token => token == a)
+  found = target.filter(token => is_counterpart(token, a, formats))
   doubts = Reason.all.filter(reason => match reason {
     :wording => a.kind == :word or a.kind != b.kind
     :unclear_pairing => not is_certain
-    :repeated_in_source => source.count(token => token == a) > 1
-    :missing_from_target => in_target == 0
-    :repeated_in_target => in_target > 1
-    :converted_numbers => a.kind == :number and is_converted(source, target)
+    :repeated_in_source => is_repeated(a, source, formats)
+    :missing_from_target => found.size == 0
+    :repeated_in_target => found.size > 1
+    :converted_numbers => a.kind == :number and is_converted(source, target, formats)
     :tags_differ => a.kind == :tag and keeps_tags
-    :number_format => false  // The model has no formats.
+    :number_format => found.any(token => written(a, b, token, formats) is none)
   })
 
   if doubts.first() is some(reason) { return :changed(a, b, reason) }
-  :replaced(a, b, target.find(a) else panic("it isn't missing from the target"))
+  :replaced(a, b, target.find(found[0]) else panic("it isn't missing from the target"))
 }
 
 // The script that some marks spell out.
@@ -236,6 +303,7 @@ pub fn ranked(
   sentence: [Token],
   before: List<Token>?,
   after: List<Token>?,
+  formats: Formats? = none,
 ) -> List<Answer> {
   var answers = rows.reversed().map(row => {
     sides = Int(before is not none and row.before == before)
@@ -248,7 +316,7 @@ pub fn ranked(
       min(99, 100 * (whole - cost) / whole + 2 * sides)
     }
 
-    new_target = repaired(row.source, row.target, sentence)
+    new_target = repaired(row.source, row.target, sentence, formats)
     (cost, Answer { source: row.source, old_target: row.target, new_target, score, sides })
   })
 

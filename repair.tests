@@ -148,12 +148,17 @@ test "a number that didn't change is never rewritten" {
     == "1000 mal 2.5 für +8,5"
 }
 
-fn check_against_model(source: [Token], target: [Token], current: [Token]) {
-  marks = marks_for(source, target, current, none)
+fn check_against_model(
+  source: [Token],
+  target: [Token],
+  current: [Token],
+  formats: Formats? = none,
+) {
+  marks = marks_for(source, target, current, formats)
   script = model.script_of(marks)
   expect script.cost == model.consensus(source, current).cost
-  expect marks == model.marks(source, target, current, script.pairings)
-  expect repaired(target, marks, none) == model.repaired(source, target, current)
+  expect marks == model.marks(source, target, current, script.pairings, formats)
+  expect repaired(target, marks, formats) == model.repaired(source, target, current, formats)
 }
 
 test "the repair agrees with the model" (earlier: Short, extra: Short, current: Short) {
@@ -179,4 +184,17 @@ test "it agrees when many values change, in a target that keeps their order" (se
   })
 
   check_against_model(source, edited(edit rng, source), current)
+}
+
+test "it agrees for numbers in any two formats, whether or not those are set" (seed: u64) {
+  var rng = random.new(seed)
+  for _ in 0..10 {
+    formats = samples.random_formats(edit rng)
+    source = samples.with_numbers(edit rng, formats.source)
+    target = samples.translated(edit rng, source, formats)
+    current = samples.with_new_values(edit rng, source, formats.source)
+    check_against_model(source, target, current, formats)
+    check_against_model(source, target, edited(edit rng, current), formats)
+    check_against_model(source, target, current)
+  }
 }

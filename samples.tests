@@ -106,3 +106,46 @@ pub fn random_number(edit rng: Rng, format: NumberFormat) -> Token {
 
   Token { kind: :number, text: localized(Text.from_chars(chars), format) }
 }
+
+pub fn random_formats(edit rng: Rng) -> Formats {
+  source = random_format(edit rng)
+  Formats { source, target: random_format(edit rng) }
+}
+
+// A sentence with one to four numbers in this format, among other tokens.
+pub fn with_numbers(edit rng: Rng, format: NumberFormat) -> List<Token> {
+  var tokens = random_sentence(edit rng, 6)
+  for _ in 0..=rng.below(4) { tokens.push(random_number(edit rng, format)) }
+  rng.shuffle(edit tokens)
+  tokens
+}
+
+// Changes about half of the values. Names and tags come to be spelled like numbers too.
+pub fn with_new_values(edit rng: Rng, original: [Token], format: NumberFormat) -> List<Token> {
+  original.map(token => {
+    if token.kind == :word or rng.below(2) == 0 { return token }
+    Token { ..token, text: random_number(edit rng, format).text }
+  })
+}
+
+// Mostly puts the numbers in the target's format, with or without groups. Some are copied as they
+// are, given both ways, left out or converted.
+pub fn translated(edit rng: Rng, source: [Token], formats: Formats) -> List<Token> {
+  var tokens = List<Token>()
+  for token in source {
+    group = if rng.below(3) == 0 { "" } else { "{formats.target.group}" }
+    parts = token.text.split_text("{formats.source.decimal}")
+    regrouped = parts.map(part => part.replace("{formats.source.group}", group))
+    rewritten = Token { ..token, text: regrouped.join("{formats.target.decimal}") }
+    match if token.kind == :number { rng.below(20) } else { 0 } {
+      0..=3 => tokens.push(token)
+      4 => tokens += [rewritten, token]
+      5 => {}
+      6 => tokens.push(random_number(edit rng, formats.target))
+      else => tokens.push(rewritten)
+    }
+  }
+
+  if rng.below(2) == 0 { rng.shuffle(edit tokens) }
+  tokens
+}

@@ -654,3 +654,24 @@ test "a number that's grouped with spaces is still one token" {
   expect found.score == 91 and not found.needs_human()
   expect found.target == [word("encore"), number("12\u{202f}500,5"), word("pièces")]
 }
+
+test "formats change the targets as the model says, and never the ranking" (seed: u64) {
+  var rng = random.new(seed), memory = Memory.new(), rows = List<model.Row>()
+  formats = samples.random_formats(edit rng)
+  current = samples.with_numbers(edit rng, formats.source)
+  for _ in 0..8 {
+    source = samples.with_new_values(edit rng, current, formats.source)
+    target = samples.translated(edit rng, source, formats)
+    stored = random_context(edit rng)
+    memory.add(Pair { source, target }, stored)
+    rows.push(model.Row { source, target, before: stored.before, after: stored.after })
+  }
+
+  context = random_context(edit rng)
+  without = memory.suggest(current, context)
+  memory.set_formats(formats)
+  expect memory.suggest(current, context).map(one => (one.pair, one.score, one.matching_sides))
+    == without.map(one => (one.pair, one.score, one.matching_sides))
+  expect memory.suggest(current, context, 0, 99).map(as_answer)
+    == model.ranked(rows, current, context.before, context.after, formats)
+}
