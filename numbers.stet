@@ -1,5 +1,7 @@
 // How a language writes its numbers, and what a number says in it.
 
+part proofs/numbers
+
 import bytes { Bytes }
 import json { Json }
 import ./tokens { Token }
@@ -107,7 +109,10 @@ pub fn carried(current: Token, counterpart: Token, formats: Formats?) -> Token {
 
   both = formats else return current
   if both.target.reading(counterpart) is none { return current }
-  Token { ..current, text: Text.from_chars(current.text.char_list().map(c => both.for_target(c))) }
+  chars = current.text.char_list().map(c => both.for_target(c))
+  text = Text.from_chars(chars)
+  proof code_points_decide_the_chars(text, chars)
+  Token { ..current, text }
 }
 
 fn Formats.for_target(self, c: Char) -> Char {

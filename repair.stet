@@ -3,7 +3,9 @@
 part proofs/repair
 
 import ./alignment { Step }
-import ./counterparts { Stored, counterparts_in, has_new_number, is_counterpart, times_in }
+import ./counterparts {
+  Stored, counterparts_in, has_new_number, is_counterpart, is_repeat, times_in,
+}
 import ./edits { least_cost, stated_change, stated_gap }
 import ./numbers { Formats, is_carried }
 import ./tokens { Kind, Token }
@@ -60,7 +62,7 @@ pub fn marks_for(
   proof holding_back_keeps_the_edits(proposed, marks, source, sentence)
   proof holding_back_keeps_the_proposals(proposed, marks)
   proof repair_makes_the_proposals(trial, proposed, source, target, sentence, formats)
-  prove trial == target.map(token => unless_held_back(token, marks))
+  proof other_kinds_are_ignored(:tag, trial, target.map(token => unless_held_back(token, marks)))
   marks
 }
 
@@ -229,7 +231,8 @@ spec fn unless_held_back(token: Token, marks: [Mark]) -> Token {
 // The token's new value, if this mark replaces it, or would if it weren't held back.
 spec fn proposal(mark: Mark, token: Token) -> Token? {
   match mark {
-    :replaced(a, b, _) | :changed(a, b, :converted_numbers | :tags_differ) if a == token => b
+    :replaced(a, b, _) | :changed(a, b, :converted_numbers | :tags_differ | :number_format)
+      if a == token => b
     else => none
   }
 }

@@ -23,8 +23,10 @@ pub proof fn replacements_never_collide(
       prove marks == marks[..j] + [marks[j]] + marks[j + 1..]
       prove source
         == marks[..j].flat_map(earlier_part) + [value] + marks[j + 1..].flat_map(earlier_part)
-      prove marks[..j].flat_map(earlier_part).count(token => token == value) == 0
-      prove every mark in marks[..j] { not earlier_part(mark).has(value) }
+      prove marks[..j].flat_map(earlier_part).count(token => is_repeat(token, value, formats)) == 0
+      prove every mark in marks[..j] {
+        every token in earlier_part(mark) { not is_repeat(token, value, formats) }
+      }
     }
   }
 }
@@ -94,6 +96,7 @@ proof fn holding_back_keeps_the_proposals(before: [Mark], after: [Mark]) {
 }
 
 // A repair goes by position and a proposal by value. They agree, as the target has that value once.
+// Only a number may be spelled in another way there.
 proof fn repair_makes_the_proposals(
   tokens: [Token],
   marks: [Mark],
@@ -106,7 +109,11 @@ proof fn repair_makes_the_proposals(
     every mark in marks { is_safe(mark, source, target, formats) }
   require is_repair(tokens, target, marks, formats)
   claim every at in 0..target.size {
-    is_held_back(target[at], marks) or tokens[at] == unless_held_back(target[at], marks)
+    if target[at].kind == :number and formats is not none {
+      tokens[at].kind == :number
+    } else {
+      is_held_back(target[at], marks) or tokens[at] == unless_held_back(target[at], marks)
+    }
   }
 
   replacements_never_collide(marks, source, target, sentence, formats)
@@ -114,7 +121,7 @@ proof fn repair_makes_the_proposals(
 
 spec fn is_held_back(token: Token, marks: [Mark]) -> Bool {
   any mark in marks {
-    mark is :changed(a, _, :converted_numbers | :tags_differ) and a == token
+    mark is :changed(a, _, :converted_numbers | :tags_differ | :number_format) and a == token
   }
 }
 
@@ -134,7 +141,7 @@ pub proof fn replaced_tags_match_the_sentence(
   claim if replaces_any(marks, :tag) { of_kind(tokens, :tag) == of_kind(sentence, :tag) } by {
     trial = target.map(token => unless_held_back(token, marks))
     prove every mark in marks {
-      if mark is :changed(a, b, :converted_numbers | :tags_differ) {
+      if mark is :changed(a, b, :converted_numbers | :tags_differ | :number_format) {
         a.kind == :number and b.kind == :number
       }
     }
