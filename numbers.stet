@@ -167,6 +167,18 @@ pub spec fn is_carried(
     }
 }
 
+// It reads alike with the new number, or it replaces a label, has the new number's text, and
+// doesn't read in the target's format. With no formats, that's just having the new number's text.
+pub spec fn keeps_value(
+  written: Token,
+  current: Token,
+  replaces_label: Bool,
+  formats: Formats?,
+) -> Bool {
+  read_alike(current, written, formats)
+    or (replaces_label and written == current and stated_in_target(written, formats) is none)
+}
+
 spec fn Formats.is_rewriting(self, before: [Char], after: [Char]) -> Bool {
   after.size == before.size and every at in 0..before.size {
     if before[at] == @source.decimal {

@@ -317,12 +317,14 @@ spec fn first_reason(
   none
 }
 
-// If the mark is a replacement, it's unambiguous and it points at the old value's counterpart.
+// If the mark is a replacement, it's unambiguous, it points at the old value's counterpart, and the
+// new value fits there.
 pub spec fn is_safe(mark: Mark, source: [Token], target: [Token], formats: Formats?) -> Bool {
   if mark is :replaced(earlier, current, at) {
     is_unambiguous(earlier, current, source, target, formats)
       and at < target.size
       and is_counterpart(target[at], earlier, formats)
+      and numbers.fits(current, numbers.stated_in_target(target[at], formats) is not none, formats)
   } else {
     true
   }

@@ -359,6 +359,9 @@ pub fn Memory.suggest(
   // Nobody is handed a target whose numbers are only partly converted.
   claim every found in result { keeps_converted_numbers(found, @formats) }
 
+  // Nor a number whose value isn't the one in their sentence.
+  claim every found in result { keeps_values(found, @formats) }
+
   // Nor markup that neither they nor the translator wrote.
   claim every found in result { has_whole_markup(found, sentence) }
 
@@ -448,6 +451,7 @@ fn suggestion(pair: Pair, fit: Fit, sentence: [Token], formats: Formats?) -> Sug
   claim is_faithful(result, sentence, formats)
   claim if result.score == 100 { is_as_stored(result) }
   claim keeps_converted_numbers(result, formats)
+  claim keeps_values(result, formats)
   claim has_whole_markup(result, sentence)
   claim result.pair == pair
   claim result.score == fit.score and result.matching_sides == fit.matching_sides
@@ -463,6 +467,7 @@ fn suggestion(pair: Pair, fit: Fit, sentence: [Token], formats: Formats?) -> Sug
   proof repair.replaced_tags_match_the_sentence(
     target, marks, pair.source, pair.target, sentence, formats,
   )
+  proof repair.replaced_values_are_kept(target, marks, pair.source, pair.target, formats)
   Suggestion { pair, score: fit.score, matching_sides: fit.matching_sides, target, marks }
 }
 
@@ -496,6 +501,17 @@ spec fn keeps_converted_numbers(found: Suggestion, formats: Formats?) -> Bool {
   repair.of_kind(found.target, :number) == old_numbers and every mark in found.marks {
     if mark is :replaced(earlier, current, _) {
       earlier.kind != :number and current.kind != :number
+    }
+  }
+}
+
+spec fn keeps_values(found: Suggestion, formats: Formats?) -> Bool {
+  every mark in found.marks {
+    if mark is :replaced(earlier, current, at) {
+      is_label =
+        found.pair.target.get(at) == earlier and numbers.stated_in_target(earlier, formats) is none
+      found.target.get(at) is some(written)
+        and numbers.keeps_value(written, current, is_label, formats)
     }
   }
 }

@@ -151,6 +151,27 @@ pub proof fn replaced_tags_match_the_sentence(
   }
 }
 
+pub proof fn replaced_values_are_kept(
+  tokens: [Token],
+  marks: [Mark],
+  source: [Token],
+  target: [Token],
+  formats: Formats?,
+) {
+  require has_new_values(tokens, target, marks, formats)
+  require every mark in marks { is_safe(mark, source, target, formats) }
+  claim every mark in marks {
+    if mark is :replaced(earlier, current, at) {
+      is_label = target[at] == earlier and numbers.stated_in_target(earlier, formats) is none
+      numbers.keeps_value(tokens[at], current, is_label, formats)
+    }
+  } by {
+    if mark is :replaced(_, current, at) {
+      numbers.carrying_keeps_the_value(tokens[at], current, target[at], formats)
+    }
+  }
+}
+
 spec fn replaces_any(marks: [Mark], kind: Kind) -> Bool {
   any mark in marks { mark is :replaced(earlier, _, _) and earlier.kind == kind }
 }
