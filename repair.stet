@@ -371,3 +371,16 @@ pub spec fn has_new_values(
     }
   }
 }
+
+pub spec fn keeps_unchanged(
+  tokens: [Token],
+  target: [Token],
+  marks: [Mark],
+  formats: Formats?,
+) -> Bool {
+  every mark in marks {
+    every at, token in target {
+      if mark is :same(value) and is_counterpart(token, value, formats) { tokens.get(at) == token }
+    }
+  }
+}

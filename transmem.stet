@@ -365,6 +365,11 @@ pub fn Memory.suggest(
   // Nor markup that neither they nor the translator wrote.
   claim every found in result { has_whole_markup(found, sentence) }
 
+  // A value that didn't change stays as the translator wrote it.
+  claim every found in result {
+    repair.keeps_unchanged(found.target, found.pair.target, found.marks, @formats)
+  }
+
   var candidates = @candidates(sentence, context, min_score)
   candidates.sort_by(candidate => (candidate.fit.sort_key(), -candidate.added_at))
   prove every candidate in candidates { @is_measured(candidate, sentence, context) }
@@ -453,6 +458,7 @@ fn suggestion(pair: Pair, fit: Fit, sentence: [Token], formats: Formats?) -> Sug
   claim keeps_converted_numbers(result, formats)
   claim keeps_values(result, formats)
   claim has_whole_markup(result, sentence)
+  claim repair.keeps_unchanged(result.target, pair.target, result.marks, formats)
   claim result.pair == pair
   claim result.score == fit.score and result.matching_sides == fit.matching_sides
 
@@ -468,6 +474,7 @@ fn suggestion(pair: Pair, fit: Fit, sentence: [Token], formats: Formats?) -> Sug
     target, marks, pair.source, pair.target, sentence, formats,
   )
   proof repair.replaced_values_are_kept(target, marks, pair.source, pair.target, formats)
+  proof repair.unchanged_values_are_kept(target, marks, pair.source, pair.target, sentence, formats)
   Suggestion { pair, score: fit.score, matching_sides: fit.matching_sides, target, marks }
 }
 

@@ -31,6 +31,39 @@ pub proof fn replacements_never_collide(
   }
 }
 
+// Two values that shared a counterpart would repeat each other, so neither would be replaced.
+pub proof fn unchanged_values_are_kept(
+  tokens: [Token],
+  marks: [Mark],
+  source: [Token],
+  target: [Token],
+  sentence: [Token],
+  formats: Formats?,
+) {
+  require covers(marks, source, sentence), is_repair(tokens, target, marks, formats)
+  require every mark in marks { is_safe(mark, source, target, formats) }
+  claim keeps_unchanged(tokens, target, marks, formats)
+
+  prove every j in 0..marks.size {
+    every mark in marks {
+      not (marks[j] is :replaced(value, _, _)
+        and mark is :same(other)
+        and is_repeat(other, value, formats))
+    }
+  } by {
+    if marks[j] is :replaced(value, _, _) {
+      others = marks[..j] + marks[j + 1..]
+      prove marks == marks[..j] + [marks[j]] + marks[j + 1..]
+      prove source
+        == marks[..j].flat_map(earlier_part) + [value] + marks[j + 1..].flat_map(earlier_part)
+      prove times_in(others.flat_map(earlier_part), value, formats) == 0
+      prove every one in others {
+        every token in earlier_part(one) { not is_repeat(token, value, formats) }
+      }
+    }
+  }
+}
+
 spec fn collide(a: Mark, b: Mark) -> Bool {
   a is :replaced(_, _, a_at) and b is :replaced(_, _, b_at) and a_at == b_at
 }
