@@ -370,9 +370,15 @@ pub fn Memory.suggest(
     repair.keeps_unchanged(found.target, found.pair.target, found.marks, @formats)
   }
 
-  var candidates = @candidates(sentence, context, min_score)
-  candidates.sort_by(candidate => (candidate.fit.sort_key(), -candidate.added_at))
-  prove every candidate in candidates { @is_measured(candidate, sentence, context) }
+  // The pairs, their order and their scores come from a search that never sees the formats.
+  claim result.size == min(limit, ranked_candidates(@pairs, sentence, context, min_score).size)
+  claim every at, found in result {
+    candidate = ranked_candidates(@pairs, sentence, context, min_score)[at]
+    found.pair == @pairs.key_at(candidate.position) and found.score == candidate.fit.score
+  }
+
+  candidates = ranked_candidates(@pairs, sentence, context, min_score)
+  prove every candidate in candidates { is_measured(@pairs, candidate, sentence, context) }
   prove every j in 0..candidates.size {
     every i in 0..j {
       @ranks_as_high(
@@ -389,41 +395,73 @@ pub fn Memory.suggest(
   )
 }
 
+// Two memories that differ only in their formats, as before and after `set_formats`, suggest the
+// same pairs in the same order, with the same scores.
+pub proof fn formats_never_change_the_ranking(
+  a: Memory,
+  b: Memory,
+  sentence: [Token],
+  context: Context,
+  min_score: Score,
+  limit: Size,
+) {
+  require identical(a.pairs, b.pairs)
+  claim a.suggest(sentence, context, min_score, limit).map(found => (found.pair, found.score))
+    == b.suggest(sentence, context, min_score, limit).map(found => (found.pair, found.score))
+
+  prove ranked_candidates(a.pairs, sentence, context, min_score)
+    == ranked_candidates(b.pairs, sentence, context, min_score)
+}
+
 // A stored pair that's close enough to be suggested.
 type Candidate { position: Size, fit: Fit, added_at: Int } where added_at >= 0
 
-fn Memory.candidates(
-  self,
+// It's given just the memory's pairs, so that the formats can't change its result.
+fn ranked_candidates(
+  pairs: Map<Pair, Details>,
   sentence: [Token],
   context: Context,
   min_score: Score,
 ) -> List<Candidate> {
-  claim every candidate in result { @is_measured(candidate, sentence, context) }
+  proved require every pair, details in pairs { details.source_sketch.sentence == pair.source }
+  proved require every _, details in pairs {
+    every _, added_at in details.added_at { added_at >= 0 }
+  }
+
+  claim every candidate in result { is_measured(pairs, candidate, sentence, context) }
   claim every candidate in result { candidate.fit.score >= min_score }
   claim result.all_distinct(candidate => candidate.position)
-  claim every position in 0..@pairs.size {
-    if @score_at(position, sentence, context) >= min_score {
+  claim every j in 0..result.size {
+    every i in 0..j {
+      (result[i].fit.sort_key(), -result[i].added_at)
+        <= (result[j].fit.sort_key(), -result[j].added_at)
+    }
+  }
+
+  claim every position in 0..pairs.size {
+    if score_at(pairs, position, sentence, context) >= min_score {
       any candidate in result { candidate.position == position }
     }
   }
 
   sentence_sketch = Sketch(sentence)
   var candidates = List<Candidate>()
-  for position in 0..@pairs.size {
+  for position in 0..pairs.size {
     invariant every candidate in candidates { candidate.position < position }
     invariant every passed in 0..position {
-      if @score_at(passed, sentence, context) >= min_score {
+      if score_at(pairs, passed, sentence, context) >= min_score {
         any candidate in candidates { candidate.position == passed }
       }
     }
 
-    details = @pairs.value_at(position)
+    details = pairs.value_at(position)
     if ranking.best_possible_score(details.source_sketch, sentence_sketch) < min_score { continue }
     (sides, added_at) = details.closest_to(context)
-    fit = ranking.fit(@pairs.key_at(position).source, sentence, sides)
+    fit = ranking.fit(pairs.key_at(position).source, sentence, sides)
     if fit.score >= min_score { candidates.push(Candidate { position, fit, added_at }) }
   }
 
+  candidates.sort_by(candidate => (candidate.fit.sort_key(), -candidate.added_at))
   candidates
 }
 
@@ -585,21 +623,26 @@ spec fn Memory.ranks_as_high(self, a: Pair, b: Pair, sentence: [Token], context:
     and of_a.rank(a.source, sentence, context).is_as_high_as(of_b.rank(b.source, sentence, context))
 }
 
-spec fn Memory.score_at(self, position: Int, sentence: [Token], context: Context) -> Int {
-  require 0 <= position < @pairs.size
+spec fn score_at(
+  pairs: Map<Pair, Details>,
+  position: Int,
+  sentence: [Token],
+  context: Context,
+) -> Int {
+  require 0 <= position < pairs.size
 
-  @pairs.value_at(position).rank(@pairs.key_at(position).source, sentence, context).score
+  pairs.value_at(position).rank(pairs.key_at(position).source, sentence, context).score
 }
 
-spec fn Memory.is_measured(
-  self,
+spec fn is_measured(
+  pairs: Map<Pair, Details>,
   candidate: Candidate,
   sentence: [Token],
   context: Context,
 ) -> Bool {
-  if candidate.position >= @pairs.size { return false }
-  source = @pairs.key_at(candidate.position).source
-  details = @pairs.value_at(candidate.position)
+  if candidate.position >= pairs.size { return false }
+  source = pairs.key_at(candidate.position).source
+  details = pairs.value_at(candidate.position)
   candidate.fit.matching_sides == details.most_sides(context)
     and candidate.added_at == details.latest_closest(context)
     and candidate.fit.edit_cost == edits.least_cost(source, sentence, 0, 0)
