@@ -31,7 +31,8 @@ demo/main.stet goes on to print each mark.
 | `memory.add(pair, context)` | Stores a pair. The context is optional. A pair that's added again is kept once, with all its contexts. |
 | `memory.suggest(sentence, context, min_score: 70, limit: 5)` | Returns suggestions, best first. Only the sentence is required. For no limit, pass `memory.size()`. |
 | `memory.remove(pair)`, `has(pair)`, `size()`, `entries()` | Forget a pair, or see what's stored. |
-| `json.encode(memory)`, `json.decode<Memory>(text)` | Save a memory and read it back. `bytes.encode` and `bytes.try_decode` work too. |
+| `memory.set_formats(formats)`, `memory.formats` | Set or read how the two languages write numbers. A new memory has none, and `set_formats(none)` clears them. |
+| `json.encode(memory)`, `json.decode<Memory>(text)` | Save a memory, with any formats, and read it back. `bytes.encode` and `bytes.try_decode` work too. |
 
 A `Suggestion` has the stored `pair`, its `score`, its `matching_sides`, the repaired `target`, and `marks` that cover the old source and the new sentence in order. `:same` and `:replaced` marks need nobody. `:changed` (with a reason), `:removed` and `:added` do, and `differences()` returns just those.
 
@@ -52,19 +53,56 @@ The surroundings are a `Context { before, after }` of the neighboring source sen
 A value is replaced only if all of these hold. Otherwise the old target keeps it, and the difference is marked.
 - It changed to a value of the same kind.
 - Every cheapest way of lining up the two sentences pairs it with that new value.
-- The old source has it exactly once, and so does the old target, with the same kind and text.
-- If it's a number, the old target has no number that the old source lacks. Otherwise no number is replaced, and the reason is `converted_numbers`. A number that only the source has, such as one that was spelled out, holds nothing back.
+- The old source has it exactly once, and the old target has exactly one *counterpart* of it. That's a token of the same kind and text, except for a number in a memory with formats (below).
+- If it's a number, every number of the old target is a counterpart of one in the old source. Otherwise no number is replaced, and the reason is `converted_numbers`. A number that only the source has, such as one that was spelled out, holds nothing back.
 - If it's a tag, making every tag replacement that the first three conditions allow would leave the target with exactly the new sentence's tags, in the same order. Otherwise no tag is replaced, and the reason is `tags_differ`.
+- If it's a number and the memory has formats, the new one can be written in its counterpart's place (below). Otherwise the reason is `number_format`, which holds back no other number.
 
-Each of the last two holds back its own kind of value alone, and its reason is only given for a change that meets the first three.
+The first reason that applies is given. `converted_numbers` and `tags_differ` each hold back their own kind of value alone.
 
-The new value is copied as it's written. The package knows no grammar or number formats, so a plural or a case ending may need to change even when nothing is marked. If your languages write numbers differently, store them in one neutral form and format them afterward.
+Without formats, the new value is copied as it's written, so set them if your languages write numbers differently. The package knows no grammar, so a plural or a case ending may need to change even when nothing is marked.
 
 Only mark a target's token as a value if it's copied from the source and nothing else depends on it. Tags have no syntax, so the package doesn't check that your sentence's or a stored target's are well formed.
 
 The rules for numbers and tags can't always be right:
 - Some good replacements are left for a person, such as the 9 in "9 to 5" stored as "9 bis 17", or a tag in a target that reorders its tags.
 - A conversion that brings in no new number isn't noticed. With "from floor 1 to floor 2" stored as "vom Erdgeschoss zum 1 Stock", changing the 1 replaces the wrong floor, with no mark. If you know of a conversion, store the target's numbers as words, and any change to them is marked.
+
+## Number formats
+```stet
+import local/transmem { Formats, Memory, NumberFormat, Pair, number, words }
+
+fn main() {
+  english = NumberFormat(decimal: ".", group: ",")
+  german = NumberFormat(decimal: ",", group: ".")
+  var memory = Memory.new()
+  memory.set_formats(Formats { source: english, target: german })
+  memory.add(Pair {
+    source: words("pay") + [number("1,250.50")] + words("euros"),
+    target: [number("1.250,50")] + words("Euro zahlen"),
+  })
+
+  for found in memory.suggest(words("pay") + [number("12,300.70")] + words("euros")) {
+    Console.print(found.target.map(token => token.text).join(" "))  // 12.300,70 Euro zahlen
+  }
+}
+```
+Each mark is one Unicode code point, other than an ASCII digit, `+` or `-`, and the two differ. Anything else fails with a `FormatError`.
+
+A number *reads* in a format if its whole text is an optional `+` or `-`, a whole part, and optionally the decimal mark with digits. The whole part is ASCII digits, either plain or grouped: one to three, not starting with 0, and then groups of three. Two numbers *read alike* if each reads in its own side's format, with the same written sign and the same digits before and after the decimal mark. So "1,000" and "1000" do, but "2.5" and "2.50" don't. Two numbers of a source that read alike count as a repeated one.
+
+| A number's counterpart | The new number |
+|-|-|
+| Reads alike with it | Has to read in the source's format. It gets the target's marks, and keeps its sign, its digits and your sentence's grouping. |
+| Or is a *label*, such as section 3.2, which has the same text and doesn't read in the target's format | Is copied. The copy has to either not read in the target's format, or read alike with your sentence's number. |
+
+Marks show the old source's and your sentence's tokens as they were written. A `:replaced` mark's position says where the target has the new one.
+
+The limits:
+- Only groups of three are known, so "12,34,567" doesn't read.
+- A label that looks like a quantity is taken for one. "section 3" changed to 3.2 gives "Abschnitt 3,2", unless it's stored as a name. Words, names and tags are never read as numbers.
+
+A memory with no formats is saved just as it was before there were any, so older files open with none. One with formats can't be opened by an older version of the package.
 
 ## What's proved
 These hold for every call that returns, at any length of sentence. The proofs rely on the claims of Stet's standard library and its xxh package. The longer arguments are in proofs/.
@@ -76,28 +114,31 @@ These hold for every call that returns, at any length of sentence. The proofs re
 - Suggestions are stored pairs, within `min_score` and `limit`, and none comes twice. They're in the order given above, with all its tie-breaks.
 - No match is missed. A pair that reaches `min_score` is only left out if `limit` others rank at least as high. That covers the quick filter, which skips distant sources.
 - If an identical source is stored and `limit` isn't 0, the first suggestion is one, and no other has more matching sides.
+- Setting formats never changes which pairs are suggested, their order or their scores.
 
 **Replacing and marking**
 - Both the old source and the new sentence can be read back from the marks, so no difference is left out. The marks' edits add up to the least possible cost.
-- A value is replaced exactly when the five conditions above hold, and the target then has the new value in the old one's place.
-- Every other target token is untouched and in its place. A perfect match has the stored target and only `:same` marks.
-- If the old target has a number that its source doesn't, its numbers come back as they were, and every change to a number is left for a person.
+- A value is replaced exactly when the six conditions above hold, and the target then has the new value in its counterpart's place, written as the table says.
+- A number that's carried over keeps its value. It reads alike with the sentence's, or it replaces a label, has the sentence's text, and doesn't read in the target's format. With no formats, it has the sentence's text.
+- Every other target token is untouched and in its place, and that includes the counterparts of a value that's marked `:same`. A perfect match has the stored target and only `:same` marks.
+- If the old target has a number that's nobody's counterpart, its numbers come back as they were, and every change to a number is left for a person.
 - A suggestion's tags, read in order, are either exactly the stored target's or exactly the sentence's.
 - A `:changed` mark has two different tokens, and gives the first reason that applies. `differences()` and `needs_human()` count just the `:changed`, `:removed` and `:added` marks.
 
 **Storing**
 - `add` keeps the pair and its context as the latest addition, and `remove` forgets the pair. Neither changes any other pair or its contexts, and `add` keeps the pair's earlier ones. `size()` starts at 0, and counts each pair that's gained or lost.
-- `entries()` has every stored pair with each of its contexts, once each and oldest first, and nothing else. That list is what's saved. A memory that's rebuilt from such a list has just those entries, dated in its order.
+- `entries()` has every stored pair with each of its contexts, once each and oldest first, and nothing else. That list and any formats are what's saved. A memory that's rebuilt from them has those formats and just those entries, dated in the list's order.
+- `NumberFormat` accepts exactly the marks given above, and never panics. A new memory has no formats. `set_formats` sets them and changes no pair, context or date, and `add` and `remove` leave them alone.
 
 ## What's only tested
-- That the list's JSON and bytes read back, and that a saved memory then gives the same suggestions.
+- That the JSON and bytes read back, including those of earlier versions, and that a saved memory then gives the same suggestions.
 - The functions that make tokens.
-- That calls other than `suggest`, `remove` and `entries` don't panic.
+- That calls other than `suggest`, `remove`, `entries` and `NumberFormat` don't panic.
 - How much memory a lookup takes, on texts of a few thousand tokens.
 - Which of several equally cheap ways of lining up two sentences the marks show. That never changes the target.
 - That the quick filter's bound is high enough to be useful, on a few examples. A low one would only make lookups slower.
 
-Scores, order, certainty, marks and targets are also compared with a separate, slow model, on sentences of up to about 30 tokens.
+Scores, order, certainty, marks and targets are also compared with a separate, slow model, on sentences of up to about 30 tokens. So are reading and writing numbers, in four formats.
 
 ## Speed and memory
 bench/main.stet makes up sentences of 5 to 30 tokens, each with both neighbors as its context. With 100,000 pairs, a lookup took about 1 ms, and with a million about 25 ms. A `min_score` of 0 turns the filter off, and took 125 ms for 100,000. Each such pair takes about 4 KB.

@@ -16,3 +16,18 @@ test "the demo prints what was carried over and what's left" {
     "  nothing is close",
   ]
 }
+
+test "a user of the package can set formats, as README.md shows" {
+  english = transmem.NumberFormat(decimal: ".", group: ",")
+  german = transmem.NumberFormat(decimal: ",", group: ".")
+  var memory = Memory.new()
+  memory.set_formats(transmem.Formats { source: english, target: german })
+  memory.add(Pair {
+    source: words("pay") + [number("1,250.50")] + words("euros"),
+    target: [number("1.250,50")] + words("Euro zahlen"),
+  })
+
+  found = memory.suggest(words("pay") + [number("12,300.70")] + words("euros"))
+  expect spelled(found[0].target) == "12.300,70 Euro zahlen"
+  expect memory.formats?.target == german and german.decimal == ','
+}
