@@ -408,9 +408,6 @@ pub proof fn formats_never_change_the_ranking(
   require identical(a.pairs, b.pairs)
   claim a.suggest(sentence, context, min_score, limit).map(found => (found.pair, found.score))
     == b.suggest(sentence, context, min_score, limit).map(found => (found.pair, found.score))
-
-  prove ranked_candidates(a.pairs, sentence, context, min_score)
-    == ranked_candidates(b.pairs, sentence, context, min_score)
 }
 
 // A stored pair that's close enough to be suggested.

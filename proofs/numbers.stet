@@ -7,7 +7,6 @@ proof fn code_points_decide_the_chars(text: Str, chars: [Char]) {
   claim chars_of(text) == chars
 
   prove text.char_list() == chars_of(text)
-  prove text.char_list().map(c => Int(u32(c))) == utf8_chars(text)
 }
 
 pub proof fn carrying_keeps_the_value(
@@ -35,6 +34,7 @@ proof fn rewriting_keeps_the_reading(both: Formats, before: [Char], after: [Char
   if before.size > 0 and before[0] is '+' | '-' {
     rewriting_keeps_the_digits(both, before[0], before[1..], after[1..])
   } else {
+    // No mark is a sign, so rewriting can't add one.
     rewriting_keeps_the_digits(both, none, before, after)
   }
 }
@@ -46,8 +46,6 @@ proof fn rewriting_keeps_the_digits(both: Formats, sign: Char?, before: [Char], 
   } by {
     point = before.find(both.source.decimal) else before.size
     rewriting_keeps_the_whole_part(both, before[..point], after[..point])
-    prove after.find(both.target.decimal) == before.find(both.source.decimal)
-    prove if point < before.size { after[point + 1..] == before[point + 1..] }
   }
 }
 
@@ -59,13 +57,10 @@ proof fn rewriting_keeps_the_whole_part(both: Formats, before: [Char], after: [C
   claim after.filter(c => c.is_digit()) == before.filter(c => c.is_digit())
   claim not after.has(both.target.decimal)
 
-  if stated_digits(before) {
-    prove after == before
-  } else {
+  if not stated_digits(before) {
     at = before.size - 4
     rewriting_keeps_the_whole_part(both, before[..at], after[..at])
     prove after[at + 1..] == before[at + 1..]
-    prove before == before[..at] + [both.source.group] + before[at + 1..]
     prove after == after[..at] + [both.target.group] + before[at + 1..]
   }
 }

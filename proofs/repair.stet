@@ -53,7 +53,6 @@ pub proof fn unchanged_values_are_kept(
   } by {
     if marks[j] is :replaced(value, _, _) {
       others = marks[..j] + marks[j + 1..]
-      prove marks == marks[..j] + [marks[j]] + marks[j + 1..]
       prove source
         == marks[..j].flat_map(earlier_part) + [value] + marks[j + 1..].flat_map(earlier_part)
       prove times_in(others.flat_map(earlier_part), value, formats) == 0
@@ -79,8 +78,6 @@ pub proof fn identical_sentences_have_no_differences(
   claim if source == sentence {
     every mark in marks { mark is :same(_) }
   }
-
-  prove every mark in marks { mark_cost(mark) >= 0 }
 }
 
 // Marks that differ only in what's held back line the sentences up in the same way.
@@ -100,7 +97,7 @@ proof fn holding_back_keeps_the_edits(
   } by {
     // Certainty depends only on how far the marks have come in each sentence.
     flat_map_same(before[..at], earlier_part, after[..at], earlier_part)
-    flat_map_same(before[..at], current_part, after[..at], current_part)
+    flat_map_same(before[..at], current_part, after[..at], current_part)  // And in the new one.
   }
 
   flat_map_same(before, earlier_part, after, earlier_part)
