@@ -20,9 +20,12 @@ None.
 8. A suggestion's tags, read in order, are either exactly the stored target's or exactly my sentence's.
 9. A number that's carried over never changes its value. With formats, it reads alike with my sentence's, or it replaces a label, has my sentence's text, and doesn't read in the target's format.
 10. Setting formats never changes which pairs are suggested, their order or their scores.
+11. Ignoring case never lowers a pair's score.
+12. Case is ignored only in a lookup that asks for it, and only between two words. It always counts in numbers, names, tags and the surroundings.
 
 ## Other rules that a user would notice
-- Tokens are compared byte for byte, except where formats find a number's repeats and counterparts. Case, punctuation and Unicode forms all count, and the word "May" isn't the name "May".
+- Tokens are compared byte for byte, except where formats find a number's repeats and counterparts, or a lookup ignores the case of words. Punctuation and Unicode forms always count, and the word "May" isn't the name "May".
+- When case is ignored, changing a word to one that's equal under Unicode's simple case folding costs nothing, and is marked `letter_case`. A source that differs in no other way isn't identical, so by rule 1 it scores 99.
 - The package doesn't guess at a value that the target spells differently, as with "1,000" and "1.000" in a memory with no formats. A change to it is left for a person.
 - A format's marks are exact. A number that's grouped by a no-break space doesn't read in a format whose group mark is the narrow one.
 - A saved memory whose formats would be refused doesn't open.
