@@ -69,6 +69,36 @@ pub fn edited(edit rng: Rng, original: [Token]) -> List<Token> {
   tokens
 }
 
+// A letter for each digit, in all its cases, some of which differ in size. The Turkish ones, which
+// follow i and I, only look like cases of those.
+const letters: List<Text> = [
+  "aA",
+  "kK\u{212a}",
+  "σςΣ",
+  "ßẞ",
+  "iIıİ",
+  "üÜ",
+  "uU",
+  "sSſ",
+  "жЖ",
+  "ǆǅǄ",
+]
+
+// Spells all but the numbers with letters in place of digits, and mixes the case of about a third.
+pub fn in_random_case(edit rng: Rng, original: [Token]) -> List<Token> {
+  original.map(token => {
+    if token.kind == :number { return token }
+    is_mixed = rng.below(3) == 0
+    chars = token.text.char_list().map(c => {
+      digit = c.to_digit(10) else return c
+      cases = letters[digit].char_list()
+      cases[if is_mixed { rng.below(cases.size) } else { 0 }]
+    })
+
+    Token { ..token, text: Text.from_chars(chars) }
+  })
+}
+
 fn number_format(decimal: Str, group: Str) -> NumberFormat {
   NumberFormat(decimal, group) catch _ { panic("the samples' marks are valid") }
 }

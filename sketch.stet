@@ -4,23 +4,26 @@ part proofs/sketch
 
 import xxh
 import ./edits { least_cost, value_gap_cost, word_cost }
+import ./letter_case { folded, stated_folded }
 import ./tokens { Token }
 
-// Each word sets one of 256 bits, which its hash chooses.
+// Each word sets one of 256 bits, which its hash chooses. The words are folded first, so that one
+// sketch serves a lookup whether or not it ignores case.
 pub type Sketch {
   word_bits: [u64; 4],
   pub readonly size: Size,
   pub readonly sentence: ProofOnly<List<Token>>,
 }
   claim @size == @sentence.size
-  claim every lane in 0..4 { @word_bits[lane] == bits_of(@sentence, lane) }
+  claim every lane in 0..4 { @word_bits[lane] == bits_of(stated_folded(@sentence), lane) }
 
 pub fn Sketch.new(sentence: [Token]) -> Sketch {
   claim result.sentence == sentence
 
+  tokens = folded(sentence)
   var word_bits = [u64(0); 4]
-  for at, token in sentence {
-    invariant every lane in 0..4 { word_bits[lane] == bits_of(sentence[..at], lane) }
+  for at, token in tokens {
+    invariant every lane in 0..4 { word_bits[lane] == bits_of(tokens[..at], lane) }
 
     if token.is_replaceable() { continue }
     bit = xxh.xxh32(token.text) % 256
@@ -30,25 +33,28 @@ pub fn Sketch.new(sentence: [Token]) -> Sketch {
   Sketch { word_bits, size: sentence.size, sentence: proof_only(sentence) }
 }
 
-// Returns a cost that the distance between the two sentences can't be below. A bit that only one of
-// them has stands for a word that the other lacks, and no edit removes or adds two words. Words
-// whose hashes collide only make the bound lower.
+// Returns a cost that the distance between the two folded sentences can't be below. A bit that only
+// one of them has stands for a word that the other lacks, and no edit removes or adds two words.
+// Words whose hashes collide only make the bound lower.
 pub fn Sketch.least_distance(self, other: Sketch) -> Int {
-  claim 0 <= result <= least_cost(@sentence, other.sentence, 0, 0)
+  spec here = stated_folded(@sentence)
+  spec there = stated_folded(other.sentence)
+
+  claim 0 <= result <= least_cost(here, there, 0, 0)
 
   var only_here = 0, only_there = 0
   for i in 0..4 {
-    invariant 0 <= only_here <= lacking_below(@sentence, other.sentence, i)
-    invariant 0 <= only_there <= lacking_below(other.sentence, @sentence, i)
+    invariant 0 <= only_here <= lacking_below(here, there, i)
+    invariant 0 <= only_there <= lacking_below(there, here, i)
 
-    proof lone_bits_are_lacking_words(@sentence, other.sentence, i)
-    proof lone_bits_are_lacking_words(other.sentence, @sentence, i)
+    proof lone_bits_are_lacking_words(here, there, i)
+    proof lone_bits_are_lacking_words(there, here, i)
     only_here += (@word_bits[i] & ~other.word_bits[i]).count_ones()
     only_there += (other.word_bits[i] & ~@word_bits[i]).count_ones()
   }
 
-  proof lacking_words_are_paid_for(@sentence, other.sentence, 0, 0)
-  proof extra_tokens_are_paid_for(@sentence, other.sentence, 0, 0)
+  proof lacking_words_are_paid_for(here, there, 0, 0)
+  proof extra_tokens_are_paid_for(here, there, 0, 0)
   max(word_cost * max(only_here, only_there), value_gap_cost * (@size - other.size).abs())
 }
 

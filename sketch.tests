@@ -6,6 +6,7 @@ fn bound(a: Str, b: Str) -> Int { Sketch(sentence(a)).least_distance(Sketch(sent
 test bound {
   "open the box", "open the box"  => 0
   "open the box", "box the open"  => 0
+  "open the box", "Open THE box"  => 0
   "open 2 boxes", "open 3 boxes"  => 0
   "open the box", "shut the door" => 8
   "open the box", "open"          => 8
@@ -27,6 +28,16 @@ test "nor is it for long sentences, whose hashes collide, after a few edits" (se
   }
 
   expect Sketch(earlier).least_distance(Sketch(current)) <= edits.distance(earlier, current)
+}
+
+test "nor is it above the distance when case is ignored" (seed: u64) {
+  var rng = random.new(seed)
+  original = samples.random_sentence(edit rng, 30)
+  changed = samples.edited(edit rng, original)
+  earlier = samples.in_random_case(edit rng, original)
+  current = samples.in_random_case(edit rng, changed)
+  expect Sketch(earlier).least_distance(Sketch(current))
+    <= edits.distance(folded(earlier), folded(current))
 }
 
 fn random_token(edit rng: random.Rng) -> Token {
