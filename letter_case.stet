@@ -2,6 +2,7 @@
 // ignoring case each time that two of their words meet.
 
 import unicode
+import ./edits { least_cost }
 import ./tokens { Token }
 
 // Spells alike the words that differ only in case. Values keep their case.
@@ -12,6 +13,21 @@ pub fn folded(sentence: [Token]) -> List<Token> {
     if token.is_replaceable() { return token }
     Token { kind: :word, text: unicode.fold_simple(token.text) }
   })
+}
+
+// The tokens whose edits a lookup counts.
+pub fn compared(sentence: [Token], ignore_case: Bool) -> List<Token> {
+  claim result == stated_compared(sentence, ignore_case)
+
+  if ignore_case { folded(sentence) } else { sentence }
+}
+
+pub spec fn stated_compared(sentence: [Token], ignore_case: Bool) -> [Token] {
+  if ignore_case { stated_folded(sentence) } else { sentence }
+}
+
+pub spec fn stated_cost(earlier: [Token], current: [Token], ignore_case: Bool) -> Int {
+  least_cost(stated_compared(earlier, ignore_case), stated_compared(current, ignore_case), 0, 0)
 }
 
 pub spec fn stated_folded(sentence: [Token]) -> [Token] { sentence.map(folded_token) }

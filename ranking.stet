@@ -1,6 +1,7 @@
 // Scores a stored source against a new sentence, and says which of two matches is better.
 
 import ./edits { word_cost }
+import ./letter_case { compared, folded, stated_compared, stated_cost }
 import ./sketch { Sketch }
 import ./tokens { Token }
 
@@ -30,35 +31,62 @@ pub fn Context.matching_sides(self, other: Context) -> Sides {
 // How well a stored pair fits a new sentence.
 pub data Fit { score: Score, edit_cost: Int, matching_sides: Sides } where edit_cost >= 0
 
-pub fn fit(earlier: [Token], current: [Token], matching_sides: Sides) -> Fit {
-  claim (result.score == 100) == (earlier == current)
-  claim result.edit_cost == edits.least_cost(earlier, current, 0, 0)
-  claim result.matching_sides == matching_sides
-  claim result.score == stated_score(earlier, current, matching_sides)
+// A new sentence. It's compared with many sources, so any folding of it is done in advance.
+pub type Query {
+  pub readonly sentence: [Token],
+  pub readonly ignore_case: Bool,
+  compared: List<Token>,
+}
+  claim @compared == stated_compared(@sentence, @ignore_case)
 
-  edit_cost = edits.distance(earlier, current)
-  score = score_for(edit_cost, max(earlier.size, current.size), matching_sides)
+pub fn Query.new(sentence: [Token], ignore_case: Bool) -> Query {
+  claim result.sentence == sentence and result.ignore_case == ignore_case
+
+  Query { sentence, ignore_case, compared: compared(sentence, ignore_case) }
+}
+
+pub fn fit(earlier: [Token], query: Query, matching_sides: Sides) -> Fit {
+  claim (result.score == 100) == (earlier == query.sentence)
+  claim result.edit_cost == stated_cost(earlier, query.sentence, query.ignore_case)
+  claim result.matching_sides == matching_sides
+  claim result.score == stated_score(earlier, query.sentence, matching_sides, query.ignore_case)
+
+  if earlier == query.sentence {
+    return Fit { score: perfect_score, edit_cost: 0, matching_sides }
+  }
+
+  // `compared` would copy each source, even where case counts.
+  edit_cost = if query.ignore_case {
+    edits.distance(folded(earlier), query.compared)
+  } else {
+    edits.distance(earlier, query.compared)
+  }
+
+  score = close_score(edit_cost, max(earlier.size, query.sentence.size), matching_sides)
   Fit { score, edit_cost, matching_sides }
 }
 
-// A score that `fit` can't exceed for these two sentences, whatever their surroundings.
+// A score that `fit` can't exceed for these two sentences, whatever their surroundings, and whether
+// or not case is ignored.
 pub fn best_possible_score(earlier: Sketch, current: Sketch) -> Score {
-  claim result >= stated_score(earlier.sentence, current.sentence, 2)
+  claim result >= stated_score(earlier.sentence, current.sentence, 2, ignore_case: true)
+  claim result >= stated_score(earlier.sentence, current.sentence, 2, ignore_case: false)
 
   least_distance = earlier.least_distance(current)
+  if least_distance == 0 { return perfect_score }
   longer_size = max(earlier.size, current.size)
-  spec distance = edits.least_cost(earlier.sentence, current.sentence, 0, 0)
+  spec distance = stated_cost(earlier.sentence, current.sentence, ignore_case: true)
   proof closer_never_scores_less(longer_size, (least_distance, distance), (2, 2))
-  score_for(least_distance, longer_size, 2)
+  close_score(least_distance, longer_size, 2)
 }
 
-// The share of the longer sentence that needs no edits, rounded down, plus the bonus.
-fn score_for(edit_cost: Int, longer_size: Size, matching_sides: Sides) -> Score {
-  proved require 0 <= edit_cost <= word_cost * longer_size
-  claim (result == 100) == (edit_cost == 0)
+// The share of the longer sentence that needs no edits, rounded down, plus the bonus. It's for a
+// source that isn't identical, so it's never perfect, even if its changes of case cost nothing.
+fn close_score(edit_cost: Int, longer_size: Size, matching_sides: Sides) -> Score {
+  proved require longer_size > 0 and 0 <= edit_cost <= word_cost * longer_size
+  claim result < 100
   claim result == score_formula(edit_cost, longer_size, matching_sides)
 
-  if edit_cost == 0 { return perfect_score }
   rewriting = word_cost * longer_size
 
   // The first division is exact, and keeps the product from overflowing at any size.
@@ -72,14 +100,15 @@ pub fn Fit.sort_key(self) -> (Int, Int, Int) { (-@score, @edit_cost, -@matching_
 
 // The score that README.md gives a source. These spell out its numbers, so that a slip in the
 // code's own can't change both.
-pub spec fn stated_score(earlier: [Token], current: [Token], sides: Int) -> Int {
-  score_formula(edits.least_cost(earlier, current, 0, 0), max(earlier.size, current.size), sides)
+pub spec fn stated_score(earlier: [Token], current: [Token], sides: Int, ignore_case: Bool) -> Int {
+  if earlier == current { return 100 }
+  score_formula(stated_cost(earlier, current, ignore_case), max(earlier.size, current.size), sides)
 }
 
 spec fn score_formula(cost: Int, size: Int, sides: Int) -> Int {
-  require 0 <= cost <= 4 * size
+  require size > 0, 0 <= cost <= 4 * size
 
-  if cost == 0 { 100 } else { min(100 * (4 * size - cost) / (4 * size) + 2 * sides, 99) }
+  min(100 * (4 * size - cost) / (4 * size) + 2 * sides, 99)
 }
 
 pub spec fn stated_sides(stored: Context, asked: Context) -> Int {
@@ -89,6 +118,6 @@ pub spec fn stated_sides(stored: Context, asked: Context) -> Int {
 
 // Among sentences of one length, neither a smaller edit nor better surroundings can lower a score.
 pub proof fn closer_never_scores_less(size: Int, costs: (Int, Int), sides: (Int, Int)) {
-  require 0 <= costs.0 <= costs.1 <= 4 * size, sides.0 >= sides.1
+  require size > 0, 0 <= costs.0 <= costs.1 <= 4 * size, sides.0 >= sides.1
   claim score_formula(costs.0, size, sides.0) >= score_formula(costs.1, size, sides.1)
 }

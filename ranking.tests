@@ -1,7 +1,7 @@
 import ./samples { sentence }
 
 fn score(earlier: Str, current: Str, sides: Sides) -> Score {
-  fit(sentence(earlier), sentence(current), sides).score
+  fit(sentence(earlier), Query(sentence(current), ignore_case: false), sides).score
 }
 
 test score {
@@ -21,6 +21,25 @@ test score {
 test "neither rounding nor the bonus makes a long sentence perfect" {
   start = "word ".repeat(500)
   expect score("{start} 1", "{start} 2", each(0..=2)) == 99
+}
+
+// Returns the score and the cost.
+fn ignoring_case(earlier: Str, current: Str, sides: Sides) -> (Int, Int) {
+  found = fit(sentence(earlier), Query(sentence(current), ignore_case: true), sides)
+  (found.score, found.edit_cost)
+}
+
+test ignoring_case {
+  "", "", 0                             => (100, 0)
+  "Open the box", "Open the box", 0     => (100, 0)
+  "Open the box", "open the BOX", 0     => (99, 0)
+  "Open the box", "open the BOX", 2     => (99, 0)
+  "Open the box", "OPEN THE RED BOX", 1 => (77, 4)
+  "Ask @Ann", "ask @ANN", 0             => (87, 1)
+  "Add 1e3", "add 1E3", 0               => (87, 1)
+  "Stop <br>", "stop <BR>", 0           => (87, 1)
+  "Ask Ann", "ask @ann", 0              => (50, 4)
+  "Open it", "", 0                      => (0, 8)
 }
 
 test "each side counts by itself" {

@@ -10,7 +10,7 @@ import json { Json }
 import ./counterparts { is_counterpart }
 import ./edits
 import ./numbers
-import ./ranking { Fit }
+import ./ranking { Fit, Query }
 import ./repair
 import ./sketch { Sketch }
 import ./tokens
@@ -334,7 +334,8 @@ pub fn Memory.suggest(
 
   // A pair that scores enough is only left out if the list is full of ones that rank as high.
   claim every pair, details in @pairs {
-    if ranking.stated_score(pair.source, sentence, details.most_sides(context)) >= min_score {
+    if ranking.stated_score(pair.source, sentence, details.most_sides(context), false)
+        >= min_score {
       (any found in result { found.pair == pair })
         or (result.size == limit
           and every found in result { @ranks_as_high(found.pair, pair, sentence, context) })
@@ -441,6 +442,7 @@ fn ranked_candidates(
     }
   }
 
+  query = Query(sentence, false)
   sentence_sketch = Sketch(sentence)
   var candidates = List<Candidate>()
   for position in 0..pairs.size {
@@ -454,7 +456,7 @@ fn ranked_candidates(
     details = pairs.value_at(position)
     if ranking.best_possible_score(details.source_sketch, sentence_sketch) < min_score { continue }
     (sides, added_at) = details.closest_to(context)
-    fit = ranking.fit(pairs.key_at(position).source, sentence, sides)
+    fit = ranking.fit(pairs.key_at(position).source, query, sides)
     if fit.score >= min_score { candidates.push(Candidate { position, fit, added_at }) }
   }
 
@@ -487,7 +489,7 @@ fn Details.closest_to(self, context: Context) -> (Sides, Int) {
 }
 
 fn suggestion(pair: Pair, fit: Fit, sentence: [Token], formats: Formats?) -> Suggestion {
-  proved require fit.score == ranking.stated_score(pair.source, sentence, fit.matching_sides)
+  proved require fit.score == ranking.stated_score(pair.source, sentence, fit.matching_sides, false)
   claim is_faithful(result, sentence, formats)
   claim if result.score == 100 { is_as_stored(result) }
   claim keeps_converted_numbers(result, formats)
@@ -515,7 +517,8 @@ fn suggestion(pair: Pair, fit: Fit, sentence: [Token], formats: Formats?) -> Sug
 
 spec fn is_faithful(found: Suggestion, sentence: [Token], formats: Formats?) -> Bool {
   (found.score == 100) == (found.pair.source == sentence)
-    and found.score == ranking.stated_score(found.pair.source, sentence, found.matching_sides)
+    and found.score
+      == ranking.stated_score(found.pair.source, sentence, found.matching_sides, false)
     and repair.covers(found.marks, found.pair.source, sentence)
     and (every mark in found.marks {
       repair.is_safe(mark, found.pair.source, found.pair.target, formats)
@@ -600,7 +603,7 @@ spec data Rank { score: Int, cost: Int, sides: Int, added_at: Int }
 
 spec fn Details.rank(self, source: [Token], sentence: [Token], context: Context) -> Rank {
   Rank {
-    score: ranking.stated_score(source, sentence, @most_sides(context)),
+    score: ranking.stated_score(source, sentence, @most_sides(context), false),
     cost: edits.least_cost(source, sentence, 0, 0),
     sides: @most_sides(context),
     added_at: @latest_closest(context),
@@ -643,7 +646,8 @@ spec fn is_measured(
   candidate.fit.matching_sides == details.most_sides(context)
     and candidate.added_at == details.latest_closest(context)
     and candidate.fit.edit_cost == edits.least_cost(source, sentence, 0, 0)
-    and candidate.fit.score == ranking.stated_score(source, sentence, candidate.fit.matching_sides)
+    and candidate.fit.score
+      == ranking.stated_score(source, sentence, candidate.fit.matching_sides, false)
 }
 
 spec fn Details.is_listed(self, pair: Pair, dated: [(Int, Entry)]) -> Bool {
