@@ -3,6 +3,7 @@
 part proofs/alignment
 
 import ./edits { change_cost, gap_cost, least_cost, stated_change, stated_gap }
+import ./letter_case { compared, stated_compared, stated_cost, stated_pairing }
 import ./tokens { Token }
 
 // Several alignments may be equally cheap. A pairing is certain if all of them have it.
@@ -16,38 +17,46 @@ type Move = remove | pair | add
 // Which move to make when several are equally cheap.
 type Preference = removing | adding
 
-pub fn align(earlier: [Token], current: [Token]) -> List<Step> {
+// The steps have the tokens as they were written, even if case is ignored.
+pub fn align(earlier: [Token], current: [Token], ignore_case: Bool) -> List<Step> {
   claim result.flat_map(earlier_part) == earlier
   claim result.flat_map(current_part) == current
-  claim result.sum(step_cost) == least_cost(earlier, current, 0, 0)
-  claim tells_certainty(result, earlier, current)
+  claim result.sum(step => step_cost(step, ignore_case))
+    == stated_cost(earlier, current, ignore_case)
+  claim tells_certainty(
+    result,
+    stated_compared(earlier, ignore_case),
+    stated_compared(current, ignore_case),
+  )
+
+  (a, b) = (compared(earlier, ignore_case), compared(current, ignore_case))
 
   // Every cheapest path through the table lies between the one that removes as early as it can and
   // the one that adds as early as it can. So what those two share, all of them share.
-  var costs = edits.cost_table(earlier, current)
-  other_partners = partners_when_adding_first(edit costs, earlier, current)
+  var costs = edits.cost_table(a, b)
+  other_partners = partners_when_adding_first(edit costs, a, b)
   var steps = List<Step>(), i: Size = 0, j: Size = 0
   while i < earlier.size or j < current.size {
     invariant i <= earlier.size and j <= current.size
     invariant steps.flat_map(earlier_part) == earlier[..i]
     invariant steps.flat_map(current_part) == current[..j]
-    invariant steps.sum(step_cost) + least_cost(earlier, current, i, j)
-      == least_cost(earlier, current, 0, 0)
-    invariant tells_certainty(steps, earlier, current)
+    invariant steps.sum(step => step_cost(step, ignore_case)) + least_cost(a, b, i, j)
+      == least_cost(a, b, 0, 0)
+    invariant tells_certainty(steps, a, b)
     invariant every p in i..earlier.size {
-      exit(earlier, current, :removing, i, j, p) == exit(earlier, current, :removing, 0, 0, p)
+      exit(a, b, :removing, i, j, p) == exit(a, b, :removing, 0, 0, p)
     }
 
     decreases earlier.size - i + current.size - j
 
-    match next_move(edit costs, earlier, current, i, j, :removing) {
+    match next_move(edit costs, a, b, i, j, :removing) {
       :remove => {
         steps.push(:removed(earlier[i]))
         i += 1
       }
       :pair => {
-        proof two_walks_decide(earlier, current, 0, 0, i, j)
-        prove (other_partners[i] == j) == always_pairs(earlier, current, 0, 0, i, j)
+        proof two_walks_decide(a, b, 0, 0, i, j)
+        prove (other_partners[i] == j) == always_pairs(a, b, 0, 0, i, j)
         steps.push(:paired(earlier[i], current[j], other_partners[i] == j))
         (i, j) = (i + 1, j + 1)
       }
@@ -134,9 +143,9 @@ pub spec fn current_part(step: Step) -> [Token] {
   }
 }
 
-pub spec fn step_cost(step: Step) -> Int {
+pub spec fn step_cost(step: Step, ignore_case: Bool) -> Int {
   match step {
-    :paired(earlier, current, _) => stated_change(earlier, current)
+    :paired(earlier, current, _) => stated_pairing(earlier, current, ignore_case)
     :removed(token) | :added(token) => stated_gap(token)
   }
 }

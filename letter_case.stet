@@ -22,6 +22,13 @@ pub fn compared(sentence: [Token], ignore_case: Bool) -> List<Token> {
   if ignore_case { folded(sentence) } else { sentence }
 }
 
+pub fn is_change_of_case(earlier: Token, current: Token) -> Bool {
+  claim result == differ_only_in_case(earlier, current)
+
+  if earlier.is_replaceable() or current.is_replaceable() { return false }
+  earlier != current and unicode.equals_no_case(earlier.text, current.text)
+}
+
 pub spec fn stated_compared(sentence: [Token], ignore_case: Bool) -> [Token] {
   if ignore_case { stated_folded(sentence) } else { sentence }
 }
@@ -38,4 +45,16 @@ pub spec fn folded_token(token: Token) -> Token {
   } else {
     token
   }
+}
+
+pub spec fn differ_only_in_case(a: Token, b: Token) -> Bool {
+  a.kind == :word
+    and b.kind == :word
+    and a != b
+    and unicode.folded(a.text) == unicode.folded(b.text)
+}
+
+// The cost of a change, from its tokens as they were written.
+pub spec fn stated_pairing(a: Token, b: Token, ignore_case: Bool) -> Int {
+  if ignore_case and differ_only_in_case(a, b) { 0 } else { edits.stated_change(a, b) }
 }

@@ -249,6 +249,7 @@ fn pairing_mark(
   if a == b { return :same(a) }
   found = target.filter(token => is_counterpart(token, a, formats))
   doubts = Reason.all.filter(reason => match reason {
+    :letter_case => false  // The model doesn't ignore case yet.
     :wording => a.kind == :word or a.kind != b.kind
     :unclear_pairing => not is_certain
     :repeated_in_source => is_repeated(a, source, formats)

@@ -6,7 +6,10 @@ import ./alignment { Step }
 import ./counterparts {
   Stored, counterparts_in, has_new_number, is_counterpart, is_repeat, times_in,
 }
-import ./edits { least_cost, stated_change, stated_gap }
+import ./edits { stated_gap }
+import ./letter_case {
+  differ_only_in_case, is_change_of_case, stated_compared, stated_cost, stated_pairing,
+}
 import ./numbers { Formats, is_carried }
 import ./tokens { Kind, Token }
 
@@ -20,6 +23,7 @@ pub type Mark =
 
 // Why a change wasn't carried over. If several apply, the first of them is given.
 pub table Reason      | description: Str {
+  letter_case         | "the words differ only in case, so the target's capitals may need to change"
   wording             | "it isn't a value changing to another of its kind"
   unclear_pairing     | "the sentences could be lined up in another way"
   repeated_in_source  | "the old source has that value more than once"
@@ -45,13 +49,14 @@ pub fn marks_for(
   target: [Token],
   sentence: [Token],
   formats: Formats?,
+  ignore_case: Bool,
 ) -> List<Mark> {
   claim covers(result, source, sentence)
   claim every mark in result { is_safe(mark, source, target, formats) }
-  claim follow_the_rules(result, source, target, sentence, formats)
+  claim follow_the_rules(result, source, target, sentence, formats, ignore_case)
 
   stored = Stored(source, target, formats)
-  var marks = marks_one_by_one(stored, sentence)
+  var marks = marks_one_by_one(stored, sentence, ignore_case)
   spec proposed = marks
 
   // Nothing says which tag closes which, so the sentence's is the only new markup that we trust.
@@ -59,7 +64,7 @@ pub fn marks_for(
   if tags_of(trial) != tags_of(sentence) { hold_back(edit marks, :tag, :tags_differ) }
   if stored.has_converted_numbers() { hold_back(edit marks, :number, :converted_numbers) }
 
-  proof holding_back_keeps_the_edits(proposed, marks, source, sentence)
+  proof holding_back_keeps_the_edits(proposed, marks, source, sentence, ignore_case)
   proof holding_back_keeps_the_proposals(proposed, marks)
   proof repair_makes_the_proposals(trial, proposed, source, target, sentence, formats)
   proof other_kinds_are_ignored(:tag, trial, target.map(token => unless_held_back(token, marks)))
@@ -67,54 +72,63 @@ pub fn marks_for(
 }
 
 // Judges each change by itself, whatever becomes of the others.
-fn marks_one_by_one(stored: Stored, sentence: [Token]) -> List<Mark> {
+fn marks_one_by_one(stored: Stored, sentence: [Token], ignore_case: Bool) -> List<Mark> {
   spec source = stored.source
   spec target = stored.target
   spec formats = stored.formats
 
   claim covers(result, source, sentence)
   claim every mark in result { is_safe(mark, source, target, formats) }
-  claim are_right(result, Doubts {}, source, target, sentence, formats)
+  claim are_right(result, Doubts {}, source, target, sentence, formats, ignore_case)
 
-  steps = alignment.align(stored.source, sentence)
+  steps = alignment.align(stored.source, sentence, ignore_case)
   var marks = List<Mark>()
   for at, step in steps {
     invariant marks.flat_map(earlier_part) == steps[..at].flat_map(alignment.earlier_part)
     invariant marks.flat_map(current_part) == steps[..at].flat_map(alignment.current_part)
-    invariant marks.sum(mark_cost) == steps[..at].sum(alignment.step_cost)
+    invariant marks.sum(mark => mark_cost(mark, ignore_case))
+      == steps[..at].sum(one => alignment.step_cost(one, ignore_case))
     invariant every k in 0..marks.size {
       is_right(
         marks[k],
-        is_certain_after(marks[..k], source, sentence),
+        is_certain_after(marks[..k], source, sentence, ignore_case),
         Doubts {},
         source,
         target,
         formats,
+        ignore_case,
       )
     }
 
-    marks.push(mark_for(step, stored))
+    marks.push(mark_for(step, stored, ignore_case))
   }
 
   marks
 }
 
-fn mark_for(step: Step, stored: Stored) -> Mark {
+fn mark_for(step: Step, stored: Stored, ignore_case: Bool) -> Mark {
   match step {
     :removed(token) => :removed(token)
     :added(token) => :added(token)
-    :paired(earlier, current, is_certain) => mark_pairing(earlier, current, is_certain, stored)
+    :paired(earlier, current, is_certain) =>
+      mark_pairing(earlier, current, is_certain, stored, ignore_case)
   }
 }
 
-fn mark_pairing(earlier: Token, current: Token, is_certain: Bool, stored: Stored) -> Mark {
+fn mark_pairing(
+  earlier: Token,
+  current: Token,
+  is_certain: Bool,
+  stored: Stored,
+  ignore_case: Bool,
+) -> Mark {
   spec source = stored.source
   spec target = stored.target
   spec formats = stored.formats
 
   claim is_safe(result, source, target, formats)
   claim if source.has(earlier) {
-    is_right(result, is_certain, Doubts {}, source, target, formats)
+    is_right(result, is_certain, Doubts {}, source, target, formats, ignore_case)
   }
 
   claim (result is :replaced(_, _, _) | :changed(_, _, :number_format))
@@ -123,6 +137,10 @@ fn mark_pairing(earlier: Token, current: Token, is_certain: Bool, stored: Stored
       and is_unambiguous(earlier, current, source, target, formats))
 
   if earlier == current { return :same(earlier) }
+  if ignore_case and is_change_of_case(earlier, current) {
+    return :changed(earlier, current, :letter_case)
+  }
+
   if not earlier.is_replaceable_by(current) { return :changed(earlier, current, :wording) }
   if not is_certain { return :changed(earlier, current, :unclear_pairing) }
   if stored.count_in_source(earlier) != 1 { return :changed(earlier, current, :repeated_in_source) }
@@ -209,6 +227,7 @@ pub spec fn follow_the_rules(
   target: [Token],
   sentence: [Token],
   formats: Formats?,
+  ignore_case: Bool,
 ) -> Bool {
   doubts = Doubts {
     converted_numbers: has_new_number(source, target, formats),
@@ -216,7 +235,7 @@ pub spec fn follow_the_rules(
       != of_kind(sentence, :tag),
   }
 
-  are_right(marks, doubts, source, target, sentence, formats)
+  are_right(marks, doubts, source, target, sentence, formats, ignore_case)
 }
 
 // What a token of the target would become if only the first five reasons counted.
@@ -250,32 +269,41 @@ spec fn are_right(
   target: [Token],
   sentence: [Token],
   formats: Formats?,
+  ignore_case: Bool,
 ) -> Bool {
-  marks.sum(mark_cost) == least_cost(source, sentence, 0, 0) and every at in 0..marks.size {
-    is_right(
-      marks[at],
-      is_certain_after(marks[..at], source, sentence),
-      doubts,
-      source,
-      target,
-      formats,
-    )
-  }
+  marks.sum(mark => mark_cost(mark, ignore_case)) == stated_cost(source, sentence, ignore_case)
+    and every at in 0..marks.size {
+      is_right(
+        marks[at],
+        is_certain_after(marks[..at], source, sentence, ignore_case),
+        doubts,
+        source,
+        target,
+        formats,
+        ignore_case,
+      )
+    }
 }
 
-spec fn mark_cost(mark: Mark) -> Int {
+spec fn mark_cost(mark: Mark, ignore_case: Bool) -> Int {
   match mark {
     :same(_) => 0
     :replaced(earlier, current, _) | :changed(earlier, current, _) =>
-      stated_change(earlier, current)
+      stated_pairing(earlier, current, ignore_case)
     :removed(token) | :added(token) => stated_gap(token)
   }
 }
 
 // Whether every cheapest alignment pairs the two tokens that follow these marks.
-spec fn is_certain_after(marks: [Mark], source: [Token], sentence: [Token]) -> Bool {
+spec fn is_certain_after(
+  marks: [Mark],
+  source: [Token],
+  sentence: [Token],
+  ignore_case: Bool,
+) -> Bool {
   (p, q) = (marks.flat_map(earlier_part).size, marks.flat_map(current_part).size)
-  alignment.always_pairs(source, sentence, 0, 0, p, q)
+  (a, b) = (stated_compared(source, ignore_case), stated_compared(sentence, ignore_case))
+  alignment.always_pairs(a, b, 0, 0, p, q)
 }
 
 // A change is carried over exactly when there's no reason not to, and otherwise gives the first.
@@ -286,12 +314,13 @@ spec fn is_right(
   source: [Token],
   target: [Token],
   formats: Formats?,
+  ignore_case: Bool,
 ) -> Bool {
   match mark {
-    :replaced(a, b, _) =>
-      a != b and first_reason(a, b, is_certain, doubts, source, target, formats) is none
-    :changed(a, b, reason) =>
-      a != b and first_reason(a, b, is_certain, doubts, source, target, formats) == reason
+    :replaced(a, b, _) => a != b
+      and first_reason(a, b, is_certain, doubts, source, target, formats, ignore_case) is none
+    :changed(a, b, reason) => a != b
+      and first_reason(a, b, is_certain, doubts, source, target, formats, ignore_case) == reason
     :same(_) | :removed(_) | :added(_) => true
   }
 }
@@ -304,7 +333,9 @@ spec fn first_reason(
   source: [Token],
   target: [Token],
   formats: Formats?,
+  ignore_case: Bool,
 ) -> Reason? {
+  if ignore_case and differ_only_in_case(earlier, current) { return :letter_case }
   if earlier.kind == :word or current.kind != earlier.kind { return :wording }
   if not is_certain { return :unclear_pairing }
   if times_in(source, earlier, formats) > 1 { return :repeated_in_source }

@@ -3,8 +3,14 @@ import ./model
 import ./samples { Short, built, edited, english_to_german, random_sentence, sentence, shorthand }
 
 // Returns the repaired target, and then each difference that's left for a person.
-fn reuse(source: Str, target: Str, current: Str, formats: Formats? = none) -> Text {
-  marks = marks_for(sentence(source), sentence(target), sentence(current), formats)
+fn reuse(
+  source: Str,
+  target: Str,
+  current: Str,
+  formats: Formats? = none,
+  ignore_case: Bool = false,
+) -> Text {
+  marks = marks_for(sentence(source), sentence(target), sentence(current), formats, ignore_case)
   var text = shorthand(repaired(sentence(target), marks, formats))
   for mark in marks.filter(mark => mark.needs_human()) {
     text += match mark {
@@ -59,7 +65,7 @@ test "a value that the target spells another way is left alone" {
 test "a converted number that's stored as a word is left for a person" {
   source = sentence("from floor 2 to floor 3")
   target = sentence("vom 1 zum 2 Stock").map(token => Token { ..token, kind: :word })
-  marks = marks_for(source, target, sentence("from floor 5 to floor 3"), none)
+  marks = marks_for(source, target, sentence("from floor 5 to floor 3"), none, ignore_case: false)
   expect repaired(target, marks, none) == target
   expect marks[2] is :changed(_, _, :missing_from_target)
 }
@@ -148,13 +154,44 @@ test "a number that didn't change is never rewritten" {
     == "1000 mal 2.5 für +8,5"
 }
 
+fn ignoring_case(source: Str, target: Str, current: Str) -> Text {
+  reuse(source, target, current, ignore_case: true)
+}
+
+test "letter_case comes before wording, and only if case is ignored" {
+  expect ignoring_case("the hotel", "das hotel", "The motel")
+    == "das hotel [the: letter_case] [hotel: wording]"
+  expect reuse("the hotel", "das hotel", "The hotel") == "das hotel [the: wording]"
+  expect Reason.all[..2] == [:letter_case, :wording]
+}
+
+test "the target's capitals are left alone, even on a word that it shares with the source" {
+  expect ignoring_case("the hotel", "das hotel", "the HOTEL") == "das hotel [hotel: letter_case]"
+}
+
+test "case still counts in a value, its repeats and its counterparts" {
+  expect ignoring_case("<b> @Ann 1e3", "<b> 1e3 @Ann", "<B> @ANN 1E3") == "<B> 1E3 @ANN"
+  expect ignoring_case("@Ann or @ANN", "@Ann oder @ANN", "@Bo or @ANN") == "@Bo oder @ANN"
+  expect ignoring_case("ask @Ann", "frag @ANN", "ask @Bo") == "frag @ANN [Ann: missing_from_target]"
+}
+
+test "ignoring case can make a value's pairing clear, or put it in doubt" {
+  expect reuse("5 boxes", "5 Kisten", "7 BOXES 8 BAGS")
+    == "5 Kisten [5: unclear_pairing] [boxes: wording] [+8] [+BAGS]"
+  expect ignoring_case("5 boxes", "5 Kisten", "7 BOXES 8 BAGS")
+    == "7 Kisten [boxes: letter_case] [+8] [+BAGS]"
+  expect reuse("5 boxes", "5 Kisten", "7 boxes 8 BOXES") == "7 Kisten [+8] [+BOXES]"
+  expect ignoring_case("5 boxes", "5 Kisten", "7 boxes 8 BOXES")
+    == "5 Kisten [5: unclear_pairing] [+8] [+BOXES]"
+}
+
 fn check_against_model(
   source: [Token],
   target: [Token],
   current: [Token],
   formats: Formats? = none,
 ) {
-  marks = marks_for(source, target, current, formats)
+  marks = marks_for(source, target, current, formats, ignore_case: false)
   script = model.script_of(marks)
   expect script.cost == model.consensus(source, current).cost
   expect marks == model.marks(source, target, current, script.pairings, formats)

@@ -499,16 +499,16 @@ fn suggestion(pair: Pair, fit: Fit, sentence: [Token], formats: Formats?) -> Sug
   claim result.pair == pair
   claim result.score == fit.score and result.matching_sides == fit.matching_sides
 
-  marks = repair.marks_for(pair.source, pair.target, sentence, formats)
+  marks = repair.marks_for(pair.source, pair.target, sentence, formats, false)
   target = repair.repaired(pair.target, marks, formats)
   proof repair.replacements_never_collide(marks, pair.source, pair.target, sentence, formats)
   proof repair.identical_sentences_have_no_differences(
-    marks, pair.source, pair.target, sentence, formats,
+    marks, pair.source, pair.target, sentence, formats, false,
   )
   proof repair.unreplaced_kind_is_kept(:number, target, marks, pair.source, pair.target, formats)
   proof repair.unreplaced_kind_is_kept(:tag, target, marks, pair.source, pair.target, formats)
   proof repair.replaced_tags_match_the_sentence(
-    target, marks, pair.source, pair.target, sentence, formats,
+    target, marks, pair.source, pair.target, sentence, formats, false,
   )
   proof repair.replaced_values_are_kept(target, marks, pair.source, pair.target, formats)
   proof repair.unchanged_values_are_kept(target, marks, pair.source, pair.target, sentence, formats)
@@ -524,7 +524,7 @@ spec fn is_faithful(found: Suggestion, sentence: [Token], formats: Formats?) -> 
       repair.is_safe(mark, found.pair.source, found.pair.target, formats)
     })
     and repair.follow_the_rules(
-      found.marks, found.pair.source, found.pair.target, sentence, formats,
+      found.marks, found.pair.source, found.pair.target, sentence, formats, false,
     )
     and repair.is_repair(found.target, found.pair.target, found.marks, formats)
     and repair.has_new_values(found.target, found.pair.target, found.marks, formats)

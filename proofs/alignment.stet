@@ -117,11 +117,14 @@ pub proof fn no_rival_disagrees(
   p: Int,
   q: Int,
 ) {
+  spec cost = rival.sum(step => step_cost(step, ignore_case: false))
+
   require 0 <= i <= a.size, 0 <= j <= b.size
   require rival.flat_map(earlier_part) == a[i..], rival.flat_map(current_part) == b[j..]
   decreases rival.size
-  claim rival.sum(step_cost) >= least_cost(a, b, i, j)
-  claim if rival.sum(step_cost) == least_cost(a, b, i, j) and always_pairs(a, b, i, j, p, q) {
+
+  claim cost >= least_cost(a, b, i, j)
+  claim if cost == least_cost(a, b, i, j) and always_pairs(a, b, i, j, p, q) {
     has_pairing(rival, p - i, q - j)
   }
 

@@ -73,8 +73,9 @@ pub proof fn identical_sentences_have_no_differences(
   target: [Token],
   sentence: [Token],
   formats: Formats?,
+  ignore_case: Bool,
 ) {
-  require follow_the_rules(marks, source, target, sentence, formats)
+  require follow_the_rules(marks, source, target, sentence, formats, ignore_case)
   claim if source == sentence {
     every mark in marks { mark is :same(_) }
   }
@@ -86,14 +87,16 @@ proof fn holding_back_keeps_the_edits(
   after: [Mark],
   source: [Token],
   sentence: [Token],
+  ignore_case: Bool,
 ) {
   require after.size == before.size
-  require every at in 0..before.size { is_same_edit(before[at], after[at]) }
+  require every at in 0..before.size { is_same_edit(before[at], after[at], ignore_case) }
   claim covers(after, source, sentence) == covers(before, source, sentence)
-  claim after.sum(mark_cost) == before.sum(mark_cost)
+  claim after.sum(mark => mark_cost(mark, ignore_case))
+    == before.sum(mark => mark_cost(mark, ignore_case))
   claim every at in 0..before.size {
-    is_certain_after(after[..at], source, sentence)
-      == is_certain_after(before[..at], source, sentence)
+    is_certain_after(after[..at], source, sentence, ignore_case)
+      == is_certain_after(before[..at], source, sentence, ignore_case)
   } by {
     // Certainty depends only on how far the marks have come in each sentence.
     flat_map_same(before[..at], earlier_part, after[..at], earlier_part)
@@ -104,10 +107,10 @@ proof fn holding_back_keeps_the_edits(
   flat_map_same(before, current_part, after, current_part)
 }
 
-spec fn is_same_edit(a: Mark, b: Mark) -> Bool {
+spec fn is_same_edit(a: Mark, b: Mark, ignore_case: Bool) -> Bool {
   earlier_part(a) == earlier_part(b)
     and current_part(a) == current_part(b)
-    and mark_cost(a) == mark_cost(b)
+    and mark_cost(a, ignore_case) == mark_cost(b, ignore_case)
 }
 
 proof fn holding_back_keeps_the_proposals(before: [Mark], after: [Mark]) {
@@ -163,11 +166,12 @@ pub proof fn replaced_tags_match_the_sentence(
   target: [Token],
   sentence: [Token],
   formats: Formats?,
+  ignore_case: Bool,
 ) {
   require covers(marks, source, sentence),
     every mark in marks { is_safe(mark, source, target, formats) }
   require is_repair(tokens, target, marks, formats),
-    follow_the_rules(marks, source, target, sentence, formats)
+    follow_the_rules(marks, source, target, sentence, formats, ignore_case)
   claim if replaces_any(marks, :tag) { of_kind(tokens, :tag) == of_kind(sentence, :tag) } by {
     trial = target.map(token => unless_held_back(token, marks))
     prove every mark in marks {
