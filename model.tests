@@ -1,5 +1,6 @@
 // A slow, plain version of the rules in README.md, which calls nothing of the package's.
 
+import unicode
 import ./numbers { Formats, NumberFormat, Reading }
 import ./repair { Mark, Reason }
 import ./samples { Short, built }
@@ -9,8 +10,8 @@ import ./tokens { Token }
 pub data Script { cost: Int, pairings: List<(Int, Int)> }
 
 // Tries every way, and keeps all that tie for the least cost.
-pub fn cheapest_scripts(a: [Token], b: [Token]) -> List<Script> {
-  cheapest(scripts_from(a, b, 0, 0))
+pub fn cheapest_scripts(a: [Token], b: [Token], ignore_case: Bool = false) -> List<Script> {
+  cheapest(scripts_from(a, b, 0, 0, ignore_case))
 }
 
 fn cheapest(scripts: [Script]) -> List<Script> {
@@ -18,19 +19,23 @@ fn cheapest(scripts: [Script]) -> List<Script> {
   scripts.filter(script => script.cost == least)
 }
 
-fn scripts_from(a: [Token], b: [Token], i: Int, j: Int) -> List<Script> {
+fn scripts_from(a: [Token], b: [Token], i: Int, j: Int, ignore_case: Bool) -> List<Script> {
   if i == a.size and j == b.size { return [Script { cost: 0, pairings: [] }] }
   var scripts = List<Script>()
   if i < a.size {
-    scripts += extended(scripts_from(a, b, i + 1, j), gap(a[i]), [])
+    scripts += extended(scripts_from(a, b, i + 1, j, ignore_case), gap(a[i]), [])
   }
 
   if j < b.size {
-    scripts += extended(scripts_from(a, b, i, j + 1), gap(b[j]), [])
+    scripts += extended(scripts_from(a, b, i, j + 1, ignore_case), gap(b[j]), [])
   }
 
   if i < a.size and j < b.size {
-    scripts += extended(scripts_from(a, b, i + 1, j + 1), change(a[i], b[j]), [(i, j)])
+    scripts += extended(
+      scripts_from(a, b, i + 1, j + 1, ignore_case),
+      change(a[i], b[j], ignore_case),
+      [(i, j)],
+    )
   }
 
   scripts
@@ -44,13 +49,19 @@ fn gap(token: Token) -> Int {
   if token.kind == :word { 4 } else { 2 }
 }
 
-fn change(a: Token, b: Token) -> Int {
+fn change(a: Token, b: Token, ignore_case: Bool) -> Int {
+  if ignore_case and differ_only_in_case(a, b) { return 0 }
   if a == b { 0 } else if a.kind == b.kind and a.kind != :word { 1 } else { 4 }
 }
 
+fn differ_only_in_case(a: Token, b: Token) -> Bool {
+  if a.kind != :word or b.kind != :word or a == b { return false }
+  a.text.chars.map(unicode.fold_char) == b.text.chars.map(unicode.fold_char)
+}
+
 // The pairings that every cheapest script has.
-pub fn certain_pairings(a: [Token], b: [Token]) -> List<(Int, Int)> {
-  shared_pairings(cheapest_scripts(a, b))
+pub fn certain_pairings(a: [Token], b: [Token], ignore_case: Bool = false) -> List<(Int, Int)> {
+  shared_pairings(cheapest_scripts(a, b, ignore_case))
 }
 
 fn shared_pairings(scripts: [Script]) -> List<(Int, Int)> {
@@ -59,7 +70,7 @@ fn shared_pairings(scripts: [Script]) -> List<(Int, Int)> {
 
 // The least cost and the certain pairings, for sentences too long to try every script. It works
 // back from their ends, and at each point keeps the pairings that all the ties share.
-pub fn consensus(a: [Token], b: [Token]) -> Script {
+pub fn consensus(a: [Token], b: [Token], ignore_case: Bool = false) -> Script {
   var known = Map<(Int, Int), Script>()
   for i in reverse 0..=a.size {
     for j in reverse 0..=b.size {
@@ -68,7 +79,7 @@ pub fn consensus(a: [Token], b: [Token]) -> Script {
       if i < a.size { ways += extended([known[(i + 1, j)]], gap(a[i]), []) }
       if j < b.size { ways += extended([known[(i, j + 1)]], gap(b[j]), []) }
       if i < a.size and j < b.size {
-        ways += extended([known[(i + 1, j + 1)]], change(a[i], b[j]), [(i, j)])
+        ways += extended([known[(i + 1, j + 1)]], change(a[i], b[j], ignore_case), [(i, j)])
       }
 
       ties = cheapest(ways)
@@ -81,8 +92,9 @@ pub fn consensus(a: [Token], b: [Token]) -> Script {
 
 test "the consensus is what trying every script finds" (earlier: Short, current: Short) {
   (a, b) = (built(earlier), built(current))
-  expect consensus(a, b).cost == cheapest_scripts(a, b)[0].cost
-  expect consensus(a, b).pairings == certain_pairings(a, b)
+  ignore_case = each(false, true)
+  expect consensus(a, b, ignore_case).cost == cheapest_scripts(a, b, ignore_case)[0].cost
+  expect consensus(a, b, ignore_case).pairings == certain_pairings(a, b, ignore_case)
 }
 
 // Splits a number at its marks, and looks at each piece.
@@ -155,8 +167,9 @@ pub fn repaired(
   target: [Token],
   sentence: [Token],
   formats: Formats?,
+  ignore_case: Bool = false,
 ) -> List<Token> {
-  certain = consensus(source, sentence).pairings
+  certain = consensus(source, sentence, ignore_case).pairings
   var tokens = each_replaced(source, target, sentence, certain, formats)
   keeps_numbers = is_converted(source, target, formats)
   keeps_tags = tags_differ(tokens, sentence)
@@ -210,8 +223,9 @@ pub fn marks(
   sentence: [Token],
   pairings: [(Int, Int)],
   formats: Formats?,
+  ignore_case: Bool = false,
 ) -> List<Mark> {
-  certain = consensus(source, sentence).pairings
+  certain = consensus(source, sentence, ignore_case).pairings
   keeps_tags = tags_differ(each_replaced(source, target, sentence, certain, formats), sentence)
   var made = List<Mark>(), next = (0, 0)
   for (i, j) in pairings + [(source.size, sentence.size)] {
@@ -227,6 +241,7 @@ pub fn marks(
           source,
           target,
           formats,
+          ignore_case,
         )
       )
     }
@@ -245,11 +260,12 @@ fn pairing_mark(
   source: [Token],
   target: [Token],
   formats: Formats?,
+  ignore_case: Bool,
 ) -> Mark {
   if a == b { return :same(a) }
   found = target.filter(token => is_counterpart(token, a, formats))
   doubts = Reason.all.filter(reason => match reason {
-    :letter_case => false  // The model doesn't ignore case yet.
+    :letter_case => ignore_case and differ_only_in_case(a, b)
     :wording => a.kind == :word or a.kind != b.kind
     :unclear_pairing => not is_certain
     :repeated_in_source => is_repeated(a, source, formats)
@@ -265,12 +281,12 @@ fn pairing_mark(
 }
 
 // The script that some marks spell out.
-pub fn script_of(shown: [Mark]) -> Script {
+pub fn script_of(shown: [Mark], ignore_case: Bool = false) -> Script {
   var script = Script { cost: 0, pairings: [] }, i = 0, j = 0
   for mark in shown {
     script.cost += match mark {
       :same(_) => 0
-      :replaced(a, b, _) | :changed(a, b, _) => change(a, b)
+      :replaced(a, b, _) | :changed(a, b, _) => change(a, b, ignore_case)
       :removed(token) | :added(token) => gap(token)
     }
 
@@ -305,11 +321,12 @@ pub fn ranked(
   before: List<Token>?,
   after: List<Token>?,
   formats: Formats? = none,
+  ignore_case: Bool = false,
 ) -> List<Answer> {
   var answers = rows.reversed().map(row => {
     sides = Int(before is not none and row.before == before)
       + Int(after is not none and row.after == after)
-    cost = consensus(row.source, sentence).cost
+    cost = consensus(row.source, sentence, ignore_case).cost
     whole = 4 * max(row.source.size, sentence.size)
     score = if row.source == sentence {
       100
@@ -317,7 +334,7 @@ pub fn ranked(
       min(99, 100 * (whole - cost) / whole + 2 * sides)
     }
 
-    new_target = repaired(row.source, row.target, sentence, formats)
+    new_target = repaired(row.source, row.target, sentence, formats, ignore_case)
     (cost, Answer { source: row.source, old_target: row.target, new_target, score, sides })
   })
 

@@ -190,12 +190,14 @@ fn check_against_model(
   target: [Token],
   current: [Token],
   formats: Formats? = none,
+  ignore_case: Bool = false,
 ) {
-  marks = marks_for(source, target, current, formats, ignore_case: false)
-  script = model.script_of(marks)
-  expect script.cost == model.consensus(source, current).cost
-  expect marks == model.marks(source, target, current, script.pairings, formats)
-  expect repaired(target, marks, formats) == model.repaired(source, target, current, formats)
+  marks = marks_for(source, target, current, formats, ignore_case)
+  script = model.script_of(marks, ignore_case)
+  expect script.cost == model.consensus(source, current, ignore_case).cost
+  expect marks == model.marks(source, target, current, script.pairings, formats, ignore_case)
+  expect repaired(target, marks, formats)
+    == model.repaired(source, target, current, formats, ignore_case)
 }
 
 test "the repair agrees with the model" (earlier: Short, extra: Short, current: Short) {
@@ -233,5 +235,15 @@ test "it agrees for numbers in any two formats, whether or not those are set" (s
     check_against_model(source, target, current, formats)
     check_against_model(source, target, edited(edit rng, current), formats)
     check_against_model(source, target, current)
+  }
+}
+
+test "it agrees for sentences in mixed case, whether or not that's ignored" (seed: u64) {
+  var rng = random.new(seed)
+  original = random_sentence(edit rng, 20)
+  versions = [original, edited(edit rng, original), edited(edit rng, original)]
+  mixed = versions.map(version => samples.in_random_case(edit rng, version))
+  for ignore_case in [false, true] {
+    check_against_model(mixed[0], mixed[1], mixed[2], none, ignore_case)
   }
 }

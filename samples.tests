@@ -21,6 +21,7 @@ pub table Piece | shorthand: Str {
   red           | "red"
   box           | "box"
   ann_word      | "Ann"
+  ann_capitals  | "ANN"
   one           | "1"
   two           | "2"
   three         | "3"
