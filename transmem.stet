@@ -8,7 +8,7 @@ import bytes { Bytes }
 import format { Levels, Reader }
 import json { Json }
 import ./counterparts { is_counterpart }
-import ./edits
+import ./letter_case
 import ./numbers
 import ./ranking { Fit, Query }
 import ./repair
@@ -302,12 +302,14 @@ fn get_bytes<T: Bytes<bytes.Anywhere>, I: Reader of bytes.In>(edit input: I, dep
 }
 
 // Returns the best pairs that score at least min_score, best first, and at most `limit` of them.
+// With ignore_case, changing just the case of a word costs nothing, though it's still marked.
 pub fn Memory.suggest(
   self,
   sentence: [Token],
   context: Context = Context {},
   min_score: Score = 70,
   limit: Size = 5,
+  ignore_case: Bool = false,
 ) -> List<Suggestion> {
   // The other claims would hold for a lookup that crashed or hung.
   claim never panics
@@ -315,7 +317,7 @@ pub fn Memory.suggest(
 
   claim result.size <= limit
   claim every found in result { @has(found.pair) and found.score >= min_score }
-  claim every found in result { is_faithful(found, sentence, @formats) }
+  claim every found in result { is_faithful(found, sentence, @formats, ignore_case) }
   claim every found in result {
     @pairs.get(found.pair) is some(details) and found.matching_sides == details.most_sides(context)
   }
@@ -328,17 +330,18 @@ pub fn Memory.suggest(
   claim every j in 0..result.size {
     every i in 0..j {
       result[i].pair != result[j].pair
-        and @ranks_as_high(result[i].pair, result[j].pair, sentence, context)
+        and @ranks_as_high(result[i].pair, result[j].pair, sentence, context, ignore_case)
     }
   }
 
   // A pair that scores enough is only left out if the list is full of ones that rank as high.
   claim every pair, details in @pairs {
-    if ranking.stated_score(pair.source, sentence, details.most_sides(context), false)
+    if ranking.stated_score(pair.source, sentence, details.most_sides(context), ignore_case)
         >= min_score {
       (any found in result { found.pair == pair })
-        or (result.size == limit
-          and every found in result { @ranks_as_high(found.pair, pair, sentence, context) })
+        or (result.size == limit and every found in result {
+          @ranks_as_high(found.pair, pair, sentence, context, ignore_case)
+        })
     }
   }
 
@@ -372,14 +375,18 @@ pub fn Memory.suggest(
   }
 
   // The pairs, their order and their scores come from a search that never sees the formats.
-  claim result.size == min(limit, ranked_candidates(@pairs, sentence, context, min_score).size)
+  claim result.size
+    == min(limit, ranked_candidates(@pairs, sentence, context, min_score, ignore_case).size)
   claim every at, found in result {
-    candidate = ranked_candidates(@pairs, sentence, context, min_score)[at]
+    candidate = ranked_candidates(@pairs, sentence, context, min_score, ignore_case)[at]
     found.pair == @pairs.key_at(candidate.position) and found.score == candidate.fit.score
   }
 
-  candidates = ranked_candidates(@pairs, sentence, context, min_score)
-  prove every candidate in candidates { is_measured(@pairs, candidate, sentence, context) }
+  candidates = ranked_candidates(@pairs, sentence, context, min_score, ignore_case)
+  prove every candidate in candidates {
+    is_measured(@pairs, candidate, sentence, context, ignore_case)
+  }
+
   prove every j in 0..candidates.size {
     every i in 0..j {
       @ranks_as_high(
@@ -387,12 +394,19 @@ pub fn Memory.suggest(
         @pairs.key_at(candidates[j].position),
         sentence,
         context,
+        ignore_case,
       )
     }
   }
 
   candidates.first_items(limit).map(
-    candidate => suggestion(@pairs.key_at(candidate.position), candidate.fit, sentence, @formats)
+    candidate => suggestion(
+      @pairs.key_at(candidate.position),
+      candidate.fit,
+      sentence,
+      @formats,
+      ignore_case,
+    )
   )
 }
 
@@ -405,10 +419,13 @@ pub proof fn formats_never_change_the_ranking(
   context: Context,
   min_score: Score,
   limit: Size,
+  ignore_case: Bool,
 ) {
   require identical(a.pairs, b.pairs)
-  claim a.suggest(sentence, context, min_score, limit).map(found => (found.pair, found.score))
-    == b.suggest(sentence, context, min_score, limit).map(found => (found.pair, found.score))
+  claim a.suggest(sentence, context, min_score, limit, ignore_case)
+      .map(found => (found.pair, found.score))
+    == b.suggest(sentence, context, min_score, limit, ignore_case)
+      .map(found => (found.pair, found.score))
 }
 
 // A stored pair that's close enough to be suggested.
@@ -420,13 +437,17 @@ fn ranked_candidates(
   sentence: [Token],
   context: Context,
   min_score: Score,
+  ignore_case: Bool,
 ) -> List<Candidate> {
   proved require every pair, details in pairs { details.source_sketch.sentence == pair.source }
   proved require every _, details in pairs {
     every _, added_at in details.added_at { added_at >= 0 }
   }
 
-  claim every candidate in result { is_measured(pairs, candidate, sentence, context) }
+  claim every candidate in result {
+    is_measured(pairs, candidate, sentence, context, ignore_case)
+  }
+
   claim every candidate in result { candidate.fit.score >= min_score }
   claim result.all_distinct(candidate => candidate.position)
   claim every j in 0..result.size {
@@ -437,18 +458,18 @@ fn ranked_candidates(
   }
 
   claim every position in 0..pairs.size {
-    if score_at(pairs, position, sentence, context) >= min_score {
+    if score_at(pairs, position, sentence, context, ignore_case) >= min_score {
       any candidate in result { candidate.position == position }
     }
   }
 
-  query = Query(sentence, false)
+  query = Query(sentence, ignore_case)
   sentence_sketch = Sketch(sentence)
   var candidates = List<Candidate>()
   for position in 0..pairs.size {
     invariant every candidate in candidates { candidate.position < position }
     invariant every passed in 0..position {
-      if score_at(pairs, passed, sentence, context) >= min_score {
+      if score_at(pairs, passed, sentence, context, ignore_case) >= min_score {
         any candidate in candidates { candidate.position == passed }
       }
     }
@@ -488,9 +509,16 @@ fn Details.closest_to(self, context: Context) -> (Sides, Int) {
   best
 }
 
-fn suggestion(pair: Pair, fit: Fit, sentence: [Token], formats: Formats?) -> Suggestion {
-  proved require fit.score == ranking.stated_score(pair.source, sentence, fit.matching_sides, false)
-  claim is_faithful(result, sentence, formats)
+fn suggestion(
+  pair: Pair,
+  fit: Fit,
+  sentence: [Token],
+  formats: Formats?,
+  ignore_case: Bool,
+) -> Suggestion {
+  proved require fit.score
+    == ranking.stated_score(pair.source, sentence, fit.matching_sides, ignore_case)
+  claim is_faithful(result, sentence, formats, ignore_case)
   claim if result.score == 100 { is_as_stored(result) }
   claim keeps_converted_numbers(result, formats)
   claim keeps_values(result, formats)
@@ -499,32 +527,37 @@ fn suggestion(pair: Pair, fit: Fit, sentence: [Token], formats: Formats?) -> Sug
   claim result.pair == pair
   claim result.score == fit.score and result.matching_sides == fit.matching_sides
 
-  marks = repair.marks_for(pair.source, pair.target, sentence, formats, false)
+  marks = repair.marks_for(pair.source, pair.target, sentence, formats, ignore_case)
   target = repair.repaired(pair.target, marks, formats)
   proof repair.replacements_never_collide(marks, pair.source, pair.target, sentence, formats)
   proof repair.identical_sentences_have_no_differences(
-    marks, pair.source, pair.target, sentence, formats, false,
+    marks, pair.source, pair.target, sentence, formats, ignore_case,
   )
   proof repair.unreplaced_kind_is_kept(:number, target, marks, pair.source, pair.target, formats)
   proof repair.unreplaced_kind_is_kept(:tag, target, marks, pair.source, pair.target, formats)
   proof repair.replaced_tags_match_the_sentence(
-    target, marks, pair.source, pair.target, sentence, formats, false,
+    target, marks, pair.source, pair.target, sentence, formats, ignore_case,
   )
   proof repair.replaced_values_are_kept(target, marks, pair.source, pair.target, formats)
   proof repair.unchanged_values_are_kept(target, marks, pair.source, pair.target, sentence, formats)
   Suggestion { pair, score: fit.score, matching_sides: fit.matching_sides, target, marks }
 }
 
-spec fn is_faithful(found: Suggestion, sentence: [Token], formats: Formats?) -> Bool {
+spec fn is_faithful(
+  found: Suggestion,
+  sentence: [Token],
+  formats: Formats?,
+  ignore_case: Bool,
+) -> Bool {
   (found.score == 100) == (found.pair.source == sentence)
     and found.score
-      == ranking.stated_score(found.pair.source, sentence, found.matching_sides, false)
+      == ranking.stated_score(found.pair.source, sentence, found.matching_sides, ignore_case)
     and repair.covers(found.marks, found.pair.source, sentence)
     and (every mark in found.marks {
       repair.is_safe(mark, found.pair.source, found.pair.target, formats)
     })
     and repair.follow_the_rules(
-      found.marks, found.pair.source, found.pair.target, sentence, formats, false,
+      found.marks, found.pair.source, found.pair.target, sentence, formats, ignore_case,
     )
     and repair.is_repair(found.target, found.pair.target, found.marks, formats)
     and repair.has_new_values(found.target, found.pair.target, found.marks, formats)
@@ -601,10 +634,16 @@ spec fn latest_with(dated: [MapEntry<Context, Int>], asked: Context, sides: Int)
 // What a stored pair is ranked by.
 spec data Rank { score: Int, cost: Int, sides: Int, added_at: Int }
 
-spec fn Details.rank(self, source: [Token], sentence: [Token], context: Context) -> Rank {
+spec fn Details.rank(
+  self,
+  source: [Token],
+  sentence: [Token],
+  context: Context,
+  ignore_case: Bool,
+) -> Rank {
   Rank {
-    score: ranking.stated_score(source, sentence, @most_sides(context), false),
-    cost: edits.least_cost(source, sentence, 0, 0),
+    score: ranking.stated_score(source, sentence, @most_sides(context), ignore_case),
+    cost: letter_case.stated_cost(source, sentence, ignore_case),
     sides: @most_sides(context),
     added_at: @latest_closest(context),
   }
@@ -617,10 +656,18 @@ spec fn Rank.is_as_high_as(self, other: Rank) -> Bool {
   @added_at >= other.added_at
 }
 
-spec fn Memory.ranks_as_high(self, a: Pair, b: Pair, sentence: [Token], context: Context) -> Bool {
+spec fn Memory.ranks_as_high(
+  self,
+  a: Pair,
+  b: Pair,
+  sentence: [Token],
+  context: Context,
+  ignore_case: Bool,
+) -> Bool {
   @pairs.get(a) is some(of_a)
     and @pairs.get(b) is some(of_b)
-    and of_a.rank(a.source, sentence, context).is_as_high_as(of_b.rank(b.source, sentence, context))
+    and of_a.rank(a.source, sentence, context, ignore_case)
+      .is_as_high_as(of_b.rank(b.source, sentence, context, ignore_case))
 }
 
 spec fn score_at(
@@ -628,10 +675,11 @@ spec fn score_at(
   position: Int,
   sentence: [Token],
   context: Context,
+  ignore_case: Bool,
 ) -> Int {
   require 0 <= position < pairs.size
 
-  pairs.value_at(position).rank(pairs.key_at(position).source, sentence, context).score
+  pairs.value_at(position).rank(pairs.key_at(position).source, sentence, context, ignore_case).score
 }
 
 spec fn is_measured(
@@ -639,15 +687,16 @@ spec fn is_measured(
   candidate: Candidate,
   sentence: [Token],
   context: Context,
+  ignore_case: Bool,
 ) -> Bool {
   if candidate.position >= pairs.size { return false }
   source = pairs.key_at(candidate.position).source
   details = pairs.value_at(candidate.position)
   candidate.fit.matching_sides == details.most_sides(context)
     and candidate.added_at == details.latest_closest(context)
-    and candidate.fit.edit_cost == edits.least_cost(source, sentence, 0, 0)
+    and candidate.fit.edit_cost == letter_case.stated_cost(source, sentence, ignore_case)
     and candidate.fit.score
-      == ranking.stated_score(source, sentence, candidate.fit.matching_sides, false)
+      == ranking.stated_score(source, sentence, candidate.fit.matching_sides, ignore_case)
 }
 
 spec fn Details.is_listed(self, pair: Pair, dated: [(Int, Entry)]) -> Bool {

@@ -1,6 +1,7 @@
 import codec
 import random { Rng }
 import tasks
+import ./edits
 import ./model
 import ./samples {
   Piece, built, edited, english_to_german, french, german, random_sentence, random_token, sentence,
@@ -67,7 +68,10 @@ fn lookup(stored: Pair, asked: Str, formats: Formats? = none) -> List<Text> {
 }
 
 fn answer_to(memory: Memory, asked: Str) -> List<Text> {
-  found = memory.suggest(sentence(asked))
+  described(memory.suggest(sentence(asked)))
+}
+
+fn described(found: [Suggestion]) -> List<Text> {
   var lines = listed(found)
   for mark in found[0].marks {
     match mark {
@@ -674,4 +678,153 @@ test "formats change the targets as the model says, and never the ranking" (seed
     == without.map(one => (one.pair, one.score, one.matching_sides))
   expect memory.suggest(current, context, 0, 99).map(as_answer)
     == model.ranked(rows, current, context.before, context.after, formats)
+}
+
+fn memory_of(source: Str, target: Str, context: Context = Context {}) -> Memory {
+  var memory = Memory.new()
+  memory.add(pair(source, target), context)
+  memory
+}
+
+fn Memory.ignoring_case(self, asked: Str) -> List<Suggestion> {
+  @suggest(sentence(asked), min_score: 0, ignore_case: true)
+}
+
+fn Memory.counting_case(self, asked: Str) -> List<Suggestion> {
+  @suggest(sentence(asked), min_score: 0)
+}
+
+test "a change of case costs nothing, in just the lookup that asks" {
+  memory = memory_of("Delete 3 files", "3 Dateien löschen")
+  found = memory.ignoring_case("Delete 12 Files")
+  expect listed(found) == ["91 12 Dateien löschen"]
+  expect found[0].differences() == [:changed(word("files"), word("Files"), :letter_case)]
+  expect described(memory.counting_case("Delete 12 Files"))
+    == ["58 12 Dateien löschen", "3 to 12: replaced", "files to Files: wording"]
+}
+
+test "words that differ only in case are lined up" {
+  memory = memory_of("Save changes", "Änderungen speichern")
+  found = memory.ignoring_case("Save All Changes")
+  expect listed(found) == ["66 Änderungen speichern"]
+  expect found[0].marks == [
+    :same(word("Save")),
+    :added(word("All")),
+    :changed(word("changes"), word("Changes"), :letter_case),
+  ]
+  expect listed(memory.counting_case("Save All Changes")) == ["33 Änderungen speichern"]
+}
+
+test "an amount among capitals is carried over in the target's format" {
+  var memory = memory_of("pay 1,250.50 euros now", "jetzt 1.250,50 Euro zahlen")
+  memory.set_formats(english_to_german)
+  expect described(memory.ignoring_case("PAY 2,000.75 EUROS NOW")) == [
+    "93 jetzt 2.000,75 Euro zahlen",
+    "pay to PAY: letter_case",
+    "1,250.50 to 2,000.75: replaced",
+    "euros to EUROS: letter_case",
+    "now to NOW: letter_case",
+  ]
+
+  expect memory.counting_case("PAY 2,000.75 EUROS NOW")[0].score == 18
+}
+
+test "accents count when case doesn't" {
+  memory = memory_of("Tür 3 öffnen", "open door 3")
+  (door, score, reason) = each(("TÜR", 91, "letter_case"), ("TUR", 58, "wording"))
+  expect described(memory.ignoring_case("{door} 4 ÖFFNEN")) == [
+    "{score} open door 4",
+    "Tür to {door}: {reason}",
+    "3 to 4: replaced",
+    "öffnen to ÖFFNEN: letter_case",
+  ]
+}
+
+test "one letter is never folded into two" {
+  expect described(memory_of("Straße 3 sperren", "close road 3").ignoring_case("STRASSE 4 SPERREN"))
+    == [
+      "58 close road 4",
+      "Straße to STRASSE: wording",
+      "3 to 4: replaced",
+      "sperren to SPERREN: letter_case",
+    ]
+}
+
+test "case counts in a name, and a word never matches one" {
+  memory = memory_of("call @Ann now", "ruf @Ann jetzt an")
+  expect listed(memory.ignoring_case("Call @ANN now")) == ["91 ruf @ANN jetzt an"]
+  expect described(memory.ignoring_case("Call ann now"))
+    == ["66 ruf @Ann jetzt an", "call to Call: letter_case", "Ann to ann: wording"]
+}
+
+test "ignoring case can change which pair comes first" {
+  var memory = memory_of("print the 3 pages", "die 3 Seiten drucken")
+  memory.add(pair("Print The 3 Labels", "die 3 Etiketten drucken"))
+  expect listed(memory.ignoring_case("Print The 5 Pages"))
+    == ["93 die 5 Seiten drucken", "68 die 5 Etiketten drucken"]
+  expect listed(memory.counting_case("Print The 5 Pages"))
+    == ["68 die 5 Etiketten drucken", "18 die 5 Seiten drucken"]
+}
+
+test "case counts in the surroundings" {
+  memory = memory_of("Delete 3 files", "3 Dateien löschen", between("Warning", "Cancel"))
+  context = between("WARNING", "Cancel")
+  found = memory.suggest(sentence("Delete 12 Files"), context, min_score: 0, ignore_case: true)
+  expect found.map(one => (one.matching_sides, one.score)) == [(1, 93)]
+}
+
+test "a source that differs only in case scores 99, needs a person, and follows an identical one" {
+  var memory = memory_of("CLOSE THE DOOR", "TÜR ZU")
+  memory.add(pair("close the door", "Tür zu"), between("a", "b"))
+  asked = sentence("CLOSE THE DOOR")
+  found = memory.suggest(asked, between("a", "b"), min_score: 99, ignore_case: true)
+  expect listed(found) == ["100 TÜR ZU", "99 Tür zu"]
+  expect found.map(one => one.needs_human()) == [false, true]
+  expect listed(memory.suggest(asked, min_score: 100, ignore_case: true)) == ["100 TÜR ZU"]
+}
+
+test "a change of case costs nothing in a tie" {
+  (lower, upper) = ("word ".repeat(50), "WORD ".repeat(50))
+  var memory = memory_of("{lower} Page 1", "one change of case")
+  memory.add(pair("{upper} PAGE 1", "many"))
+  memory.add(pair("{lower} page 2", "a new number"))
+  expect listed(memory.ignoring_case("{lower} page 1"))
+    == ["99 many", "99 one change of case", "99 a new number"]
+}
+
+test "a memory that was saved by an earlier version can be asked to ignore case" {
+  restored = try each(saved_invoices())
+  asked = sentence("PAY 1,250.50 EUROS WITHIN 30 DAYS")
+  expect restored.suggest(asked, ignore_case: true).map(one => one.score) == [99]
+  expect restored.suggest(asked).is_empty()
+}
+
+test "lookups in mixed case agree with the model, and ignoring it lowers no score" (seed: u64) {
+  var rng = random.new(seed), memory = Memory.new(), rows = List<model.Row>()
+  formats = samples.random_formats(edit rng)
+  if rng.below(2) == 0 { memory.set_formats(formats) }
+  original = random_sentence(edit rng, 8) + samples.with_numbers(edit rng, formats.source)
+  for _ in 0..6 {
+    changed = edited(edit rng, original)
+    source = samples.in_random_case(edit rng, changed)
+    target = samples.translated(edit rng, source, formats)
+    stored = random_context(edit rng)
+    memory.add(Pair { source, target }, stored)
+    rows.push(model.Row { source, target, before: stored.before, after: stored.after })
+  }
+
+  current = samples.in_random_case(edit rng, original)
+  context = random_context(edit rng)
+  for ignore_case in [false, true] {
+    ranked = model.ranked(rows, current, context.before, context.after, memory.formats, ignore_case)
+    for answer in ranked {
+      expect memory.suggest(current, context, answer.score, 99, ignore_case).map(as_answer)
+        == ranked.filter(one => one.score >= answer.score)
+    }
+  }
+
+  for found in memory.suggest(current, context, 0, 99) {
+    ignoring = memory.suggest(current, context, found.score, 99, ignore_case: true)
+    expect ignoring.any(one => one.pair == found.pair and one.score >= found.score)
+  }
 }
