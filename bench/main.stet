@@ -33,12 +33,24 @@ fn main() {
   }
 
   Console.print("stored {memory.size()} pairs in {Clock.monotonic() - start}")
-  for min_score in [70, 50, 0] { time_lookups(memory, edited, min_score) }
+  for min_score in [70, 50, 0] { time_lookups(memory, edited, min_score, ignore_case: false) }
+
+  Console.print("in capitals, ignoring case")
+  capitals =
+    edited.map(sentence => sentence.map(token => Token { ..token, text: token.text.upper_ascii() }))
+  for min_score in [70, 50, 0] { time_lookups(memory, capitals, min_score, ignore_case: true) }
 }
 
-fn time_lookups(memory: Memory, sentences: [List<Token>], min_score: transmem.Score) {
+fn time_lookups(
+  memory: Memory,
+  sentences: [List<Token>],
+  min_score: transmem.Score,
+  ignore_case: Bool,
+) {
   start = Clock.monotonic()
-  found = sentences.sum(sentence => memory.suggest(sentence, min_score: min_score).size)
+  found = sentences.sum(
+    sentence => memory.suggest(sentence, min_score: min_score, ignore_case: ignore_case).size
+  )
   each_took = (Clock.monotonic() - start) / sentences.size
   Console.print("from a score of {min_score}: {each_took} a lookup, {found} suggestions")
 }
