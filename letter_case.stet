@@ -1,6 +1,8 @@
 // Case is ignored by comparing folded copies of two sentences. Folding them first is faster than
 // ignoring case each time that two of their words meet.
 
+part proofs/letter_case
+
 import unicode
 import ./edits { least_cost }
 import ./tokens { Token }

@@ -77,6 +77,7 @@ pub fn best_possible_score(earlier: Sketch, current: Sketch) -> Score {
   longer_size = max(earlier.size, current.size)
   spec distance = stated_cost(earlier.sentence, current.sentence, ignore_case: true)
   proof closer_never_scores_less(longer_size, (least_distance, distance), (2, 2))
+  proof ignoring_case_never_scores_less(earlier.sentence, current.sentence, 2)
   close_score(least_distance, longer_size, 2)
 }
 
@@ -120,4 +121,18 @@ pub spec fn stated_sides(stored: Context, asked: Context) -> Int {
 pub proof fn closer_never_scores_less(size: Int, costs: (Int, Int), sides: (Int, Int)) {
   require size > 0, 0 <= costs.0 <= costs.1 <= 4 * size, sides.0 >= sides.1
   claim score_formula(costs.0, size, sides.0) >= score_formula(costs.1, size, sides.1)
+}
+
+pub proof fn ignoring_case_never_scores_less(earlier: [Token], current: [Token], sides: Int) {
+  claim stated_score(earlier, current, sides, ignore_case: true)
+    >= stated_score(earlier, current, sides, ignore_case: false)
+
+  letter_case.folding_never_costs_more(earlier, current, 0, 0)
+  if earlier != current {
+    closer_never_scores_less(
+      max(earlier.size, current.size),
+      (stated_cost(earlier, current, true), stated_cost(earlier, current, false)),
+      (sides, sides),
+    )
+  }
 }

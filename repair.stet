@@ -67,6 +67,12 @@ pub fn marks_for(
   proof holding_back_keeps_the_edits(proposed, marks, source, sentence, ignore_case)
   proof holding_back_keeps_the_proposals(proposed, marks)
   proof repair_makes_the_proposals(trial, proposed, source, target, sentence, formats)
+  prove every mark in proposed {
+    if mark is :changed(a, b, :converted_numbers | :tags_differ | :number_format) {
+      a.kind == :number and b.kind == :number
+    }
+  }
+
   proof other_kinds_are_ignored(:tag, trial, target.map(token => unless_held_back(token, marks)))
   marks
 }

@@ -360,6 +360,9 @@ pub fn Memory.suggest(
     if found.score == 100 { is_as_stored(found) }
   }
 
+  // A change of case is only told apart on request, and never in a value.
+  claim every found in result { marks_case_only_in_words(found, ignore_case) }
+
   // Nobody is handed a target whose numbers are only partly converted.
   claim every found in result { keeps_converted_numbers(found, @formats) }
 
@@ -426,6 +429,34 @@ pub proof fn formats_never_change_the_ranking(
       .map(found => (found.pair, found.score))
     == b.suggest(sentence, context, min_score, limit, ignore_case)
       .map(found => (found.pair, found.score))
+}
+
+// A pair that's suggested when case counts scores at least as much when it's ignored. It's only
+// lost if the list fills up with others that do.
+pub proof fn ignoring_case_never_lowers_a_score(
+  memory: Memory,
+  sentence: [Token],
+  context: Context,
+  min_score: Score,
+  limit: Size,
+) {
+  spec counting = memory.suggest(sentence, context, min_score, limit)
+  spec ignoring = memory.suggest(sentence, context, min_score, limit, ignore_case: true)
+
+  claim every before in counting {
+    every after in ignoring {
+      if after.pair == before.pair { after.score >= before.score }
+    }
+  } by {
+    ranking.ignoring_case_never_scores_less(before.pair.source, sentence, before.matching_sides)
+  }
+
+  claim every before in counting {
+    (any after in ignoring { after.pair == before.pair })
+      or (ignoring.size == limit and every after in ignoring { after.score >= before.score })
+  } by {
+    ranking.ignoring_case_never_scores_less(before.pair.source, sentence, before.matching_sides)
+  }
 }
 
 // A stored pair that's close enough to be suggested.
@@ -520,6 +551,7 @@ fn suggestion(
     == ranking.stated_score(pair.source, sentence, fit.matching_sides, ignore_case)
   claim is_faithful(result, sentence, formats, ignore_case)
   claim if result.score == 100 { is_as_stored(result) }
+  claim marks_case_only_in_words(result, ignore_case)
   claim keeps_converted_numbers(result, formats)
   claim keeps_values(result, formats)
   claim has_whole_markup(result, sentence)
@@ -565,6 +597,14 @@ spec fn is_faithful(
 
 spec fn is_as_stored(found: Suggestion) -> Bool {
   found.target == found.pair.target and every mark in found.marks { mark is :same(_) }
+}
+
+spec fn marks_case_only_in_words(found: Suggestion, ignore_case: Bool) -> Bool {
+  every mark in found.marks {
+    if mark is :changed(earlier, current, :letter_case) {
+      ignore_case and earlier.kind == :word and current.kind == :word
+    }
+  }
 }
 
 // If the old target has a number that's nobody's counterpart, its numbers come back as they were,

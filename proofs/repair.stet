@@ -75,9 +75,27 @@ pub proof fn identical_sentences_have_no_differences(
   formats: Formats?,
   ignore_case: Bool,
 ) {
+  require covers(marks, source, sentence)
   require follow_the_rules(marks, source, target, sentence, formats, ignore_case)
   claim if source == sentence {
     every mark in marks { mark is :same(_) }
+  } by {
+    prove every mark in marks { mark_cost(mark, ignore_case) == 0 }
+    pairings_keep_in_step(marks)
+  }
+}
+
+// A change of case is free, but without a gap no word of a sentence can be paired with another.
+proof fn pairings_keep_in_step(marks: [Mark]) {
+  require every mark in marks { mark is not :removed(_) | :added(_) }
+  require marks.flat_map(earlier_part) == marks.flat_map(current_part)
+  claim every mark in marks { earlier_part(mark) == current_part(mark) }
+
+  if marks.first() is some(first) {
+    prove marks == [first] + marks[1..]
+    prove marks.flat_map(earlier_part) == earlier_part(first) + marks[1..].flat_map(earlier_part)
+    prove marks.flat_map(current_part) == current_part(first) + marks[1..].flat_map(current_part)
+    pairings_keep_in_step(marks[1..])
   }
 }
 
