@@ -9,6 +9,10 @@ import ./tokens { Token }
 
 // Spells alike the words that differ only in case. Values keep their case.
 pub fn folded(sentence: [Token]) -> List<Token> {
+  // Other proofs suppose that folding a word returns.
+  claim never panics
+  claim terminates
+
   claim result == stated_folded(sentence)
 
   sentence.map(token => {
