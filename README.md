@@ -29,7 +29,7 @@ demo/main.stet goes on to print each mark.
 |-|-|
 | `word`, `number`, `name`, `tag` | Make one token. `words` makes a list of words by splitting at spaces. |
 | `memory.add(pair, context)` | Stores a pair. The context is optional. A pair that's added again is kept once, with all its contexts. |
-| `memory.suggest(sentence, context, min_score: 70, limit: 5)` | Returns suggestions, best first. Only the sentence is required. For no limit, pass `memory.size()`. |
+| `memory.suggest(sentence, context, min_score: 70, limit: 5, ignore_case: false)` | Returns suggestions, best first. Only the sentence is required. For no limit, pass `memory.size()`. |
 | `memory.remove(pair)`, `has(pair)`, `size()`, `entries()` | Forget a pair, or see what's stored. |
 | `memory.set_formats(formats)`, `memory.formats` | Set or read how the two languages write numbers. A new memory has none, and `set_formats(none)` clears them. |
 | `json.encode(memory)`, `json.decode<Memory>(text)` | Save a memory, with any formats, and read it back. `bytes.encode` and `bytes.try_decode` work too. |
@@ -41,6 +41,7 @@ Don't store a sentence that isn't translated yet. An empty target counts as a tr
 ## Ranking
 | Edit | Cost |
 |-|-:|
+| Changing just the case of a word, if the lookup ignores case | 0 |
 | Changing a number, name or tag to another of its kind | 1 |
 | Adding or removing a number, name or tag | 2 |
 | Adding or removing a word, or any other change | 4 |
@@ -104,8 +105,37 @@ The limits:
 
 A memory with no formats is saved just as it was before there were any, so older files open with none. One with formats can't be opened by an older version of the package.
 
+## Ignoring case
+```stet
+import local/transmem { Memory, Pair, number, words }
+
+fn main() {
+  var memory = Memory.new()
+  memory.add(Pair {
+    source: words("Delete") + [number("3")] + words("files"),
+    target: [number("3")] + words("Dateien löschen"),
+  })
+
+  sentence = words("Delete") + [number("12")] + words("Files")
+  for found in memory.suggest(sentence, ignore_case: true) {
+    Console.print("{found.score}%")                                 // 91%, and not 58%
+    Console.print(found.target.map(token => token.text).join(" "))  // 12 Dateien löschen
+  }
+}
+```
+Case counts unless you ask. `ignore_case` belongs to that lookup alone, and isn't stored or saved.
+- Changing a word to one that differs only in case costs nothing, in the score, in ties and in lining up the sentences. A source that differs in no other way scores 99, since it isn't identical.
+- The two words are marked `:changed`, as they were written, with the reason `letter_case` in place of `wording`. The target's capitals are left for a person.
+- Case still counts in numbers, names, tags and the surroundings. A word never matches a name.
+- Values are replaced on the same conditions. The sentences may line up differently, which can make a value's pairing clear, or put it in doubt.
+
+Two words *differ only in case* if they aren't the same, but are equal under Unicode's simple case folding, by the tables of Stet's unicode package. The limits:
+- One code point folds to one. "Tür" matches "TÜR", but "Straße" doesn't match "STRASSE".
+- Accents count, so "Tür" doesn't match "TUR". Nor does "ü" match a "u" with a combining mark, so give all your text one normal form.
+- No language has rules of its own. "I" matches "i" even in Turkish, and "İ" and "ı" match neither.
+
 ## What's proved
-These hold for every call that returns, at any length of sentence. The proofs rely on the claims of Stet's standard library and its xxh package. The longer arguments are in proofs/.
+These hold for every call that returns, at any length of sentence, whether or not it ignores case. The proofs rely on the claims of Stet's standard library and its unicode and xxh packages. The longer arguments are in proofs/.
 
 **Finding and ranking**
 - `suggest` always returns, and never panics, unless memory runs out. A `min_score` outside 0 to 100, or a `limit` that isn't a `Size`, panics in the caller.
@@ -115,6 +145,8 @@ These hold for every call that returns, at any length of sentence. The proofs re
 - No match is missed. A pair that reaches `min_score` is only left out if `limit` others rank at least as high. That covers the quick filter, which skips distant sources.
 - If an identical source is stored and `limit` isn't 0, the first suggestion is one, and no other has more matching sides.
 - Setting formats never changes which pairs are suggested, their order or their scores.
+- Ignoring case makes a change of case in a word cost nothing, and changes no other cost. A lookup that doesn't ask for it compares tokens as they're written, and has no `letter_case` mark.
+- Ignoring case never lowers a pair's score. A pair that's suggested without it is only lost if the list fills up with others that score at least as much.
 
 **Replacing and marking**
 - Both the old source and the new sentence can be read back from the marks, so no difference is left out. The marks' edits add up to the least possible cost.
@@ -133,14 +165,15 @@ These hold for every call that returns, at any length of sentence. The proofs re
 ## What's only tested
 - That the JSON and bytes read back, including those of earlier versions, and that a saved memory then gives the same suggestions.
 - The functions that make tokens.
+- Which letters fold alike, on examples. The proofs take the folding from the unicode package.
 - That calls other than `suggest`, `remove`, `entries` and `NumberFormat` don't panic.
 - How much memory a lookup takes, on texts of a few thousand tokens.
 - Which of several equally cheap ways of lining up two sentences the marks show. That never changes the target.
 - That the quick filter's bound is high enough to be useful, on a few examples. A low one would only make lookups slower.
 
-Scores, order, certainty, marks and targets are also compared with a separate, slow model, on sentences of up to about 30 tokens. So are reading and writing numbers, in four formats.
+Scores, order, certainty, marks and targets are also compared with a separate, slow model, on sentences of up to about 30 tokens, with case ignored and not. So are reading and writing numbers, in four formats.
 
 ## Speed and memory
-bench/main.stet makes up sentences of 5 to 30 tokens, each with both neighbors as its context. With 100,000 pairs, a lookup took about 1 ms, and with a million about 25 ms. A `min_score` of 0 turns the filter off, and took 125 ms for 100,000. Each such pair takes about 4 KB.
+bench/main.stet makes up sentences of 5 to 30 tokens, each with both neighbors as its context. With 100,000 pairs, a lookup took about 1 ms, and with a million about 25 ms. A `min_score` of 0 turns the filter off, and took 125 ms for 100,000. Each such pair takes about 4 KB. Ignoring case costs nothing more in the filter, and about a third more for each source that gets past it.
 
 Comparing two sentences takes time in proportion to the product of their lengths: two of 10,000 tokens took 2 s and 26 MB, and two of 50,000 about a minute and 210 MB. So split documents into sentences, and limit the length of any that come from strangers.

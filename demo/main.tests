@@ -31,3 +31,16 @@ test "a user of the package can set formats, as README.md shows" {
   expect spelled(found[0].target) == "12.300,70 Euro zahlen"
   expect memory.formats?.target == german and german.decimal == ','
 }
+
+test "a user of the package can ignore case, as README.md shows" {
+  var memory = Memory.new()
+  memory.add(Pair {
+    source: words("Delete") + [number("3")] + words("files"),
+    target: [number("3")] + words("Dateien löschen"),
+  })
+
+  sentence = words("Delete") + [number("12")] + words("Files")
+  found = memory.suggest(sentence, ignore_case: true)
+  expect found[0].score == 91 and spelled(found[0].target) == "12 Dateien löschen"
+  expect memory.suggest(sentence).is_empty()
+}
