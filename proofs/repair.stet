@@ -93,8 +93,6 @@ proof fn pairings_keep_in_step(marks: [Mark]) {
 
   if marks.first() is some(first) {
     prove marks == [first] + marks[1..]
-    prove marks.flat_map(earlier_part) == earlier_part(first) + marks[1..].flat_map(earlier_part)
-    prove marks.flat_map(current_part) == current_part(first) + marks[1..].flat_map(current_part)
     pairings_keep_in_step(marks[1..])
   }
 }
