@@ -422,13 +422,16 @@ pub proof fn formats_never_change_the_ranking(
   context: Context,
   min_score: Score,
   limit: Size,
-  ignore_case: Bool,
 ) {
   require identical(a.pairs, b.pairs)
-  claim a.suggest(sentence, context, min_score, limit, ignore_case)
-      .map(found => (found.pair, found.score))
-    == b.suggest(sentence, context, min_score, limit, ignore_case)
-      .map(found => (found.pair, found.score))
+  claim ranking_of(a.suggest(sentence, context, min_score, limit))
+    == ranking_of(b.suggest(sentence, context, min_score, limit))
+  claim ranking_of(a.suggest(sentence, context, min_score, limit, ignore_case: true))
+    == ranking_of(b.suggest(sentence, context, min_score, limit, ignore_case: true))
+}
+
+spec fn ranking_of(suggestions: [Suggestion]) -> [(Pair, Int)] {
+  suggestions.map(found => (found.pair, found.score))
 }
 
 // A pair that's suggested when case counts scores at least as much when it's ignored. It's only
