@@ -141,30 +141,34 @@ These hold for every call that returns, at any length of sentence, whether or no
 - `suggest` always returns, and never panics, unless memory runs out. A `min_score` outside 0 to 100, or a `limit` that isn't a `Size`, panics in the caller.
 - A suggestion scores 100 exactly when its source is identical to the sentence. Any other score follows the formula above, from the least possible edit cost.
 - `matching_sides` is the most sides that any one of the pair's stored contexts shares with the one that you asked with.
-- Suggestions are stored pairs, within `min_score` and `limit`, and none comes twice. They're in the order given above, with all its tie-breaks.
-- No match is missed. A pair that reaches `min_score` is only left out if `limit` others rank at least as high. That covers the quick filter, which skips distant sources.
-- If an identical source is stored and `limit` isn't 0, the first suggestion is one, and no other has more matching sides.
+- Suggestions are stored pairs, within `min_score` and `limit`, and none comes twice. They're in the order given under Ranking, with all its tie-breaks.
+- No match is missed. A pair that reaches `min_score` is only left out if `limit` others rank at least as high. That holds even though a quick filter skips distant sources.
+- If an identical source is stored and `limit` isn't 0, the first suggestion has an identical source, and no other such pair has more matching sides.
 - Setting formats never changes which pairs are suggested, their order or their scores.
-- Ignoring case makes a change of case in a word cost nothing, and changes no other cost. A lookup that doesn't ask for it compares tokens as they're written, and has no `letter_case` mark.
+- Ignoring case makes a change of case in a word cost nothing, and changes no other cost. A lookup with `ignore_case: false` compares tokens as they're written, and has no `letter_case` mark.
 - Ignoring case never lowers a pair's score. A pair that's suggested without it is only lost if the list fills up with others that score at least as much.
 
 **Replacing and marking**
 - Both the old source and the new sentence can be read back from the marks, so no difference is left out. The marks' edits add up to the least possible cost.
-- A value is replaced exactly when the six conditions above hold, and the target then has the new value in its counterpart's place, written as the table says.
-- A number that's carried over keeps its value. It reads alike with the sentence's, or it replaces a label, has the sentence's text, and doesn't read in the target's format. With no formats, it has the sentence's text.
-- Every other target token is untouched and in its place, and that includes the counterparts of a value that's marked `:same`. A perfect match has the stored target and only `:same` marks.
-- If the old target has a number that's nobody's counterpart, its numbers come back as they were, and every change to a number is left for a person.
+- A value is replaced exactly when the six conditions under Replacing hold. The target then has the new value in its counterpart's place, either copied or written as Number formats describes.
+- A number that's carried over keeps its value, if the result reads in the target's format.
+- Any other number that's carried over keeps just its text, which may mean something else in the target's language. That only happens with no formats, or in place of a label. For example, "500mg" counts as a label, so "1,000mg" is copied into German with no call for a person.
+- Every target token that isn't replaced is untouched and in its place. A value that's marked `:same` is never rewritten. A perfect match has the stored target and only `:same` marks.
+- If the old target has a number that isn't the counterpart of any in the old source, its numbers come back as they were, and every change to a number is left for a person.
 - A suggestion's tags, read in order, are either exactly the stored target's or exactly the sentence's.
 - A `:changed` mark has two different tokens, and gives the first reason that applies. `differences()` and `needs_human()` count just the `:changed`, `:removed` and `:added` marks.
 
 **Storing**
 - `add` keeps the pair and its context as the latest addition, and `remove` forgets the pair. Neither changes any other pair or its contexts, and `add` keeps the pair's earlier ones. `size()` starts at 0, and counts each pair that's gained or lost.
-- `entries()` has every stored pair with each of its contexts, once each and oldest first, and nothing else. That list and any formats are what's saved. A memory that's rebuilt from them has those formats and just those entries, dated in the list's order.
-- `NumberFormat` accepts exactly the marks given above, and never panics. A new memory has no formats. `set_formats` sets them and changes no pair, context or date, and `add` and `remove` leave them alone.
+- `entries()` has every stored pair with each of its contexts, once each, in the order that they were last added, and nothing else.
+- Saving starts from that list and any formats. A memory that's rebuilt from them has the same formats and entries, in the same order. Writing and reading the JSON or bytes is only tested.
+- `NumberFormat` accepts exactly the decimal and group marks given under Number formats, and never panics.
+- A new memory has no formats. `set_formats` sets them and changes nothing else, and `add` and `remove` leave them alone.
 
 ## What's only tested
 - That the JSON and bytes read back, including those of earlier versions, and that a saved memory then gives the same suggestions.
 - The functions that make tokens.
+- That `ignore_case` is off if you leave it out.
 - Which letters fold alike, on examples. The proofs take the folding from the unicode package.
 - That calls other than `suggest`, `remove`, `entries` and `NumberFormat` don't panic.
 - How much memory a lookup takes, on texts of a few thousand tokens.
