@@ -13,6 +13,8 @@ None.
    - It's a number, and some number of the old target is nobody's counterpart.
    - It's a tag, and replacing every tag that's otherwise free of doubt wouldn't leave the target with exactly my sentence's tags, in the same order.
    - It's a number, and with the memory's formats it can't be written as rule 9 asks.
+   - Its counterpart is a label, and that or the new number has a figure that misleads, as README.md defines it.
+   - It's a name, and the old target has more different names than the old source.
 4. Every other token of the old target comes back untouched, in its place.
 5. Every difference between the old source and my sentence is either carried over or marked for a person.
 6. I get the best matches that are stored, best first. None is missed.
@@ -22,6 +24,9 @@ None.
 10. Setting formats never changes which pairs are suggested, their order or their scores.
 11. Ignoring case never lowers a pair's score.
 12. Case is ignored only in a lookup that asks for it, and only between two words. It always counts in numbers, names, tags and the surroundings.
+13. With formats, a number that's copied into my translation has no figure that reads there as another value.
+14. If the old translation has more different names than its source, its names come back as they were, and every change to a name is marked.
+15. Upgrading the package never costs me a saved memory, whether it's in JSON, in bytes or in a store.
 
 ## Other rules that a user would notice
 - Tokens are compared byte for byte, except where formats find a number's repeats and counterparts, or a lookup ignores the case of words. Punctuation and Unicode forms always count, and the word "May" isn't the name "May".
