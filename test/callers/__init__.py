@@ -1,0 +1,84 @@
+"""Projects that import the package, as its users' do, and the memories that they save."""
+
+import json
+import os
+import shutil
+import subprocess
+import sys
+import tempfile
+from pathlib import Path
+
+HERE = Path(__file__).resolve().parent
+PACKAGE = HERE.parent.parent
+
+MEMORY_SAME = "from_deps/local_transmem/transmem.Memory:same"
+
+
+def tokens(text):
+    return [
+        {"kind": "number" if any(c.isdigit() for c in piece) else "word", "text": piece}
+        for piece in text.split()
+    ]
+
+
+def entry(source, target):
+    return {"pair": {"source": tokens(source), "target": tokens(target)}, "context": {}}
+
+
+def with_formats(entries):
+    english, german = {"decimal": ".", "group": ","}, {"decimal": ",", "group": "."}
+    return {"formats": {"source": english, "target": german}, "entries": entries}
+
+
+BUTTON = [entry("Save", "Speichern")]
+DOSE = [entry("take 500mg for 3 days", "3 Tage 500mg nehmen")]
+
+
+def run(folder, *command):
+    done = subprocess.run(command, cwd=folder, capture_output=True, text=True)
+    if done.returncode != 0:
+        sys.exit(f"`{' '.join(map(str, command))}` failed:\n{done.stdout}{done.stderr}")
+    return done.stdout
+
+
+def expect(found, wanted):
+    assert found == wanted, f"found {found}, and not {wanted}"
+
+
+class Caller:
+    """A program that saves memories as WAY.stet.txt does, and was released with that commit."""
+
+    def __init__(self, way, commit):
+        if subprocess.run(["git", "cat-file", "-e", commit], cwd=PACKAGE).returncode != 0:
+            Path(os.environ["SKIP_FILE"]).write_text(f"this checkout's history lacks {commit}")
+            sys.exit(0)
+
+        self.temporary = tempfile.TemporaryDirectory()
+        top = Path(self.temporary.name)
+        run(PACKAGE, "git", "archive", "-o", top / "old.tar", commit)
+        shutil.unpack_archive(top / "old.tar", top / "old")
+
+        self.folder = top / "caller"
+        (self.folder / "src").mkdir(parents=True)
+        shutil.copy(PACKAGE / "package.stet", self.folder)
+        shutil.copy(HERE / "main.stet.txt", self.folder / "src/main.stet")
+        shutil.copy(HERE / f"{way}.stet.txt", self.folder / "src/way.stet")
+        self.release(top / "old")
+
+    def release(self, package, *confirmations):
+        run(self.folder, "stet", "add", package, "local/transmem")
+        run(self.folder, "stet", "accept", "src/main.stet", *confirmations)
+        run(self.folder, "stet", "build", "src/main.stet", "--dev", "-o", "main")
+
+    def upgrade(self, *confirmations):
+        self.release(PACKAGE, *confirmations)
+
+    def save(self, memories):
+        run(self.folder, "./main", json.dumps(memories))
+
+    def open(self):
+        return json.loads(run(self.folder, "./main"))[0]
+
+    def answers(self):
+        """What each saved memory suggests for "take 1,000mg for 5 days"."""
+        return json.loads(run(self.folder, "./main"))[1]
