@@ -2,6 +2,7 @@
 
 import json
 import os
+import re
 import shutil
 import subprocess
 import sys
@@ -72,6 +73,12 @@ class Caller:
 
     def upgrade(self, *confirmations):
         self.release(PACKAGE, *confirmations)
+
+    def upgrade_as_asked(self):
+        """Confirms whatever Stet asks to have vouched for, and gives nothing up."""
+        run(self.folder, "stet", "add", PACKAGE, "local/transmem")
+        check = subprocess.run(["stet", "check"], cwd=self.folder, capture_output=True, text=True)
+        self.upgrade(*set(re.findall(r"(\S+:same)`", check.stdout + check.stderr)))
 
     def save(self, memories):
         run(self.folder, "./main", json.dumps(memories))
