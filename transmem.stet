@@ -268,7 +268,24 @@ spec fn Saved.formats(self) -> Formats? {
   if self is :with_formats(record) { record.formats } else { none }
 }
 
-pub Saved is Json { tag = :untagged }
+// `tag = :untagged` would read and write the same. But Stet doesn't see that it reads a plain list,
+// and only lets a caller vouch for a reader that's written by hand.
+pub Saved is Json {
+  fn put_to(self, edit out: json.Out, depth: Levels) {
+    match self {
+      :plain(entries) => put_json(entries, edit out, depth)
+      :with_formats(record) => put_json(record, edit out, depth)
+    }
+  }
+
+  fn get_from<I: Reader of json.In>(edit input: I, depth: Levels) -> Saved? {
+    if try is_at_object(edit input) {
+      :with_formats(try get_json<WithFormats, I>(edit input, depth))
+    } else {
+      :plain(try get_json<List<Entry>, I>(edit input, depth))
+    }
+  }
+}
 
 // Bytes has no option to leave a case's name out.
 pub Saved is Bytes {
@@ -286,6 +303,20 @@ pub Saved is Bytes {
       :plain(try get_bytes<List<Entry>, I>(edit input, depth))
     }
   }
+}
+
+const json_kinds: [format.Kind; 2] = [:list, :map]
+const json_cases: List<Int?> = format.Kind.all.map(kind => json_kinds.find(kind).map(at => Int(at)))
+
+// Returns none, and tells the reader why, unless a list or an object is next.
+fn is_at_object<I: Reader of json.In>(edit input: I) -> Bool? {
+  json_kinds[try input.case_by_kind(json_cases, json_kinds)] == :map
+}
+
+fn put_json<T: Json>(value: T, edit out: json.Out, depth: Levels) { value.put_to(edit out, depth) }
+
+fn get_json<T: Json, I: Reader of json.In>(edit input: I, depth: Levels) -> T? {
+  T.get_from(edit input, depth)
 }
 
 fn is_at_record(input: bytes.In) -> Bool {

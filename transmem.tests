@@ -444,6 +444,18 @@ test "the JSON is a list of entries" {
   expect json.try_decode<Memory>(saved_json.replace("name", "date")) is none
 }
 
+test "JSON that isn't a memory is refused, with the place and the reason" {
+  (text, message) = each(
+    (`7`, `must be a list or an object`),
+    (`[{}]`, `"[0].pair": is needed`),
+    (`{"entries":[]}`, `"formats": is needed`),
+    (`{"entries":[{}]}`, `"entries[0].pair": is needed`),
+  )
+
+  outcome = "{json.decode<Memory>(text).size()} pairs" catch e { e.public_message() }
+  expect outcome == message
+}
+
 // The first version of the package wrote this.
 const saved_hex = "a102f526fb9c82173228baa202503bd8f3c065834361736bc0df3043"
   + "416e6ea202503bd8f3c064bc433c623ec0766b413382a7667bc7e060"
