@@ -1,0 +1,12 @@
+#!/usr/bin/env python3
+"""A server from before there were formats opens its store, and keeps new memories there."""
+
+from callers import BUTTON, DOSE, MEMORY_SAME, Caller, expect, with_formats
+
+server = Caller("store", "979f19b")
+server.save([BUTTON])
+server.upgrade(MEMORY_SAME)
+expect(server.open(), [BUTTON])
+
+server.save([BUTTON, with_formats(DOSE), DOSE])
+expect(server.open(), [BUTTON, with_formats(DOSE), DOSE])
