@@ -1,0 +1,58 @@
+// Keeps memories in Stet's store, as a user's server would.
+
+import server/rules
+import server/saved_state
+import server/store
+import system { FakeDisk }
+import transmem { Entry, Formats, Memory }
+
+data Project { memory: Memory, maybe: Memory?, listed: List<Memory>, by_name: Map<Text, Memory> }
+
+type State {
+  projects: store.Table<Int, Project> = store.Table(),
+  memories: store.Table<Int, Memory> = store.Table(),
+  common: Memory = Memory.new(),
+}
+
+State is store.Tables
+State is saved_state.Stored {
+  fn rules(_: State, _: State, edit _: saved_state.Tx) {}
+}
+
+const database = saved_state.Database<State>.new()
+
+with Fs, Disk, FileInfo, FileControl = FakeDisk.new()
+
+fn State.put_everywhere(edit self, memory: Memory) {
+  by_name = Map<Text, Memory>.of_pairs([("a", memory)])
+  @projects.put(1, Project { memory, maybe: memory, listed: [memory, memory], by_name })
+  @memories.put(1, memory)
+  @common = memory
+}
+
+fn State.found_everywhere(self) -> List<Memory>? {
+  project = try @projects.get(1)
+  alone: List<Memory> = [project.memory, try project.maybe, try @memories.get(1), @common]
+  alone + project.listed + project.by_name.values()
+}
+
+test "any memory is the same after a restart, wherever in a store it's kept" (
+  entries: List<Entry>,
+  formats: Formats?,
+) {
+  var memory = Memory.new()
+  memory.set_formats(formats)
+  for entry in entries + entries.reversed() { memory.add(entry.pair, entry.context) }
+  if entries.get(1) is some(entry) { _ = memory.remove(entry.pair) }
+
+  with saved_state.Store = database.open_in("data") {
+    database.change(rules.no_caller(), (state, _) => state.put_everywhere(memory))
+    database.close()
+  }
+
+  with saved_state.Store = database.open_in("data") {
+    found = try database.state().found_everywhere()
+    expect found.map(one => (one.formats, one.entries()))
+      == List.filled(7, (formats, memory.entries()))
+  }
+}
