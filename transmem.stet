@@ -203,20 +203,20 @@ pub fn Memory.entries(self) -> List<Entry> {
 
 // A memory is saved as its entries and any formats, so its layout in memory can change without
 // breaking a file.
-pub Memory is Json, Bytes
+pub Memory is Json, Bytes<bytes.Anywhere>
+pub Memory is Bytes<bytes.InStore>
 
 pub Memory is StandIn {
   fn stand_in(self) -> Saved {
-    claim result.entries() == @entries() and result.formats() == @formats
+    claim result.value.entries == @entries() and result.value.formats == @formats
 
-    formats = @formats else return :plain(@entries())
-    :with_formats(WithFormats { formats, entries: @entries() })
+    Saved(Contents { formats: @formats, entries: @entries() })
   }
 
   fn from_stand_in(take saved: Saved) -> Memory? {
-    spec listed = (old saved).entries()
+    spec listed = (old saved).value.entries
 
-    claim result is some(restored) and restored.formats == (old saved).formats()
+    claim result is some(restored) and restored.formats == (old saved).value.formats
     claim result is some(restored) and every entry: Entry {
       (restored.added_at(entry.pair, entry.context) is not none) == listed.has(entry)
     }
@@ -229,14 +229,9 @@ pub Memory is StandIn {
     }
 
     var memory = Memory.new()
-    if saved is :with_formats(record) { memory.set_formats(record.formats) }
-    entries = match take saved {
-      :plain(list) => list
-      :with_formats(record) => record.entries
-    }
-
-    for done, entry in take entries {
-      invariant memory.additions == done and memory.formats == (old saved).formats()
+    memory.set_formats(saved.value.formats)
+    for done, entry in take saved.value.entries {
+      invariant memory.additions == done and memory.formats == (old saved).value.formats
       invariant every one: Entry {
         if memory.added_at(one.pair, one.context) is some(date) { listed.get(date) == one }
       }
@@ -252,55 +247,56 @@ pub Memory is StandIn {
   }
 }
 
-// Neither saved form names the case. So a memory with no formats is just a list of entries, which
-// is what the package's earlier versions wrote.
-type Saved = plain(List<Entry>) | with_formats(WithFormats)
-data WithFormats { formats: Formats, entries: List<Entry> }
+data Contents { formats: Formats?, entries: List<Entry> }
 
-spec fn Saved.entries(self) -> [Entry] {
-  match self {
-    :plain(entries) => entries
-    :with_formats(record) => record.entries
-  }
+// A store saves this record. Before there were formats, it saved just the list. Without `is_saved`,
+// Stet would refuse the upgrade as unused in demo/ and bench/, which have no store.
+pub Contents is Bytes {
+  is_saved = true
+  version = 2
+  fn upgrade(take entries: List<Entry>) -> Contents { Contents { formats: none, entries } }
 }
 
-spec fn Saved.formats(self) -> Formats? {
-  if self is :with_formats(record) { record.formats } else { none }
-}
+// A store refuses a line that's written by hand, and other bytes need one, since they have no
+// versions to tell their forms apart. So each of the two uses has its own line.
+type Saved = distinct Contents
 
-// `tag = :untagged` would read and write the same. But Stet doesn't see that it reads a plain list,
-// and only lets a caller vouch for a reader that's written by hand.
+pub Saved is Bytes<bytes.InStore>
+
+// Outside a store, a memory with no formats is just a list of entries, and any other is this
+// record. A writer borrows the entries, and a reader owns them.
+data WithFormats<Entries> { formats: Formats, entries: Entries }
+
+// An untagged variant would read and write the same. But Stet doesn't see that it reads a plain
+// list, and only lets a caller vouch for a reader that's written by hand.
 pub Saved is Json {
   fn put_to(self, edit out: json.Out, depth: Levels) {
-    match self {
-      :plain(entries) => put_json(entries, edit out, depth)
-      :with_formats(record) => put_json(record, edit out, depth)
-    }
+    formats = @value.formats else return put_json(@value.entries, edit out, depth)
+    put_json(WithFormats<[Entry]> { formats, entries: @value.entries }, edit out, depth)
   }
 
   fn get_from<I: Reader of json.In>(edit input: I, depth: Levels) -> Saved? {
     if try is_at_object(edit input) {
-      :with_formats(try get_json<WithFormats, I>(edit input, depth))
+      record = try get_json<WithFormats<List<Entry>>, I>(edit input, depth)
+      Saved(Contents { formats: record.formats, entries: record.entries })
     } else {
-      :plain(try get_json<List<Entry>, I>(edit input, depth))
+      Saved(Contents { formats: none, entries: try get_json<List<Entry>, I>(edit input, depth) })
     }
   }
 }
 
-// Bytes has no option to leave a case's name out.
-pub Saved is Bytes {
+pub Saved is Bytes<bytes.Anywhere> {
   fn put_to(self, edit out: bytes.Out, depth: Levels) {
-    match self {
-      :plain(entries) => put_bytes(entries, edit out, depth)
-      :with_formats(record) => put_bytes(record, edit out, depth)
-    }
+    formats = @value.formats else return put_bytes(@value.entries, edit out, depth)
+    put_bytes(WithFormats<[Entry]> { formats, entries: @value.entries }, edit out, depth)
   }
 
   fn get_from<I: Reader of bytes.In>(edit input: I, depth: Levels) -> Saved? {
     if try input.own(own => some(is_at_record(own))) {
-      :with_formats(try get_bytes<WithFormats, I>(edit input, depth))
+      record = try get_bytes<WithFormats<List<Entry>>, I>(edit input, depth)
+      Saved(Contents { formats: record.formats, entries: record.entries })
     } else {
-      :plain(try get_bytes<List<Entry>, I>(edit input, depth))
+      Saved(Contents { formats: none, entries: try get_bytes<List<Entry>, I>(edit input, depth) })
     }
   }
 }

@@ -510,6 +510,16 @@ test "with formats, the JSON is an object that has them and the entries" {
   expect json.decode<Memory>(json_with_formats).formats == english_to_german
 }
 
+// The package at 94ef590 wrote this.
+const hex_with_formats = "820bc1abed82173228ba8235414492182c182e8235414492182e182ca102f526fb9c8217"
+  + "3228baa102503bd8f3c0df3043416e6e6082a7667bc7e060"
+
+test "bytes that were saved with formats are still read, and written the same way" {
+  expect codec.hex(bytes.encode(json.decode<Memory>(json_with_formats))) == hex_with_formats
+  restored = try bytes.try_decode<Memory>(try codec.from_hex(hex_with_formats))
+  expect json.encode(restored) == json_with_formats
+}
+
 test "a saved memory doesn't open if one of its formats would be refused" {
   for mark in [`","`, `""`, `".."`, `"5"`, `"-"`] {
     expect json.try_decode<Memory>(json_with_formats.replace_first(`"."`, mark)) is none

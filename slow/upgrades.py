@@ -34,8 +34,12 @@ commits = run(PACKAGE, "git", "log", "--format=%h", "--", "saved").split()
 ways = sorted({path.name.removesuffix(".stet.txt") for path in HERE.glob("*.stet.txt")} - {"main"})
 
 for commit in commits:
-    has_formats = "set_formats" in run(PACKAGE, "git", "show", f"{commit}:transmem.stet")
+    source = run(PACKAGE, "git", "show", f"{commit}:transmem.stet")
+    has_formats = "set_formats" in source
     for way in ways:
+        if way == "store" and has_formats and "InStore" not in source:
+            continue  # No program with a store could be built with this version.
+
         print(f"{way}, from {commit}", flush=True)
         plain = [random_memory(size) for size in [0, 1, 30]]
         formatted = [with_formats(entries) for entries in plain]

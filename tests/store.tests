@@ -1,10 +1,10 @@
 // Keeps memories in Stet's store, as a user's server would.
 
+import system { FakeDisk, FakeEnv }
+import transmem { Entry, Formats, Memory }
 import server/rules
 import server/saved_state
 import server/store
-import system { FakeDisk }
-import transmem { Entry, Formats, Memory }
 
 data Project { memory: Memory, maybe: Memory?, listed: List<Memory>, by_name: Map<Text, Memory> }
 
@@ -15,13 +15,14 @@ type State {
 }
 
 State is store.Tables
+
 State is saved_state.Stored {
   fn rules(_: State, _: State, edit _: saved_state.Tx) {}
 }
 
 const database = saved_state.Database<State>.new()
 
-with Fs, Disk, FileInfo, FileControl = FakeDisk.new()
+with Env = FakeEnv.new(), Fs, Disk, FileInfo, FileControl = FakeDisk.new()
 
 fn State.put_everywhere(edit self, memory: Memory) {
   by_name = Map<Text, Memory>.of_pairs([("a", memory)])

@@ -13,6 +13,7 @@ HERE = Path(__file__).resolve().parent
 PACKAGE = HERE.parent.parent
 
 MEMORY_SAME = "from_deps/local_transmem/transmem.Memory:same"
+SAVED_SAME = "from_deps/local_transmem/transmem.Saved:same"
 
 
 def tokens(text):
@@ -66,8 +67,17 @@ class Caller:
         shutil.copy(HERE / f"{way}.stet.txt", self.folder / "src/way.stet")
         self.release(top / "old")
 
-    def release(self, package, *confirmations):
+    def install(self, package):
         run(self.folder, "stet", "add", package, "local/transmem")
+
+        # This is the one change to a caller's code that README.md asks for.
+        if "Bytes<bytes.InStore>" in (package / "transmem.stet").read_text():
+            way = self.folder / "src/way.stet"
+            lines = r"\1<bytes.Anywhere> \2\n\1<bytes.InStore> \2"
+            way.write_text(re.sub(r"(Project is Bytes) (.*)", lines, way.read_text()))
+
+    def release(self, package, *confirmations):
+        self.install(package)
         run(self.folder, "stet", "accept", "src/main.stet", *confirmations)
         run(self.folder, "stet", "build", "src/main.stet", "--dev", "-o", "main")
 
@@ -76,7 +86,7 @@ class Caller:
 
     def upgrade_as_asked(self):
         """Confirms whatever Stet asks to have vouched for, and gives nothing up."""
-        run(self.folder, "stet", "add", PACKAGE, "local/transmem")
+        self.install(PACKAGE)
         check = subprocess.run(["stet", "check"], cwd=self.folder, capture_output=True, text=True)
         self.upgrade(*set(re.findall(r"(\S+:same)`", check.stdout + check.stderr)))
 

@@ -1,0 +1,10 @@
+#!/usr/bin/env python3
+"""A program from the last version that stores refused opens its memories, with their formats."""
+
+from callers import DOSE, MEMORY_SAME, SAVED_SAME, Caller, expect, with_formats
+
+for way, confirmations in [("bytes", [MEMORY_SAME, SAVED_SAME]), ("checked_json", [MEMORY_SAME])]:
+    program = Caller(way, "94ef590")
+    program.save([with_formats(DOSE), DOSE])
+    program.upgrade(*confirmations)
+    expect(program.open(), [with_formats(DOSE), DOSE])
