@@ -1,7 +1,7 @@
 // Keeps memories in Stet's store, as a user's server would.
 
 import system { FakeDisk, FakeEnv }
-import transmem { Entry, Formats, Memory }
+import transmem { Entry, Formats, Memory, Pair }
 import server/rules
 import server/saved_state
 import server/store
@@ -37,6 +37,19 @@ fn State.found_everywhere(self) -> List<Memory>? {
   alone + project.listed + project.by_name.values()
 }
 
+fn check_after_restart(memory: Memory) {
+  with saved_state.Store = database.open_in("data") {
+    database.change(rules.no_caller(), (state, _) => state.put_everywhere(memory))
+    database.close()
+  }
+
+  with saved_state.Store = database.open_in("data") {
+    found = database.state().found_everywhere() else panic("a memory is lost")
+    expect found.map(one => (one.formats, one.entries()))
+      == List.filled(7, (memory.formats, memory.entries()))
+  }
+}
+
 test "any memory is the same after a restart, wherever in a store it's kept" (
   entries: List<Entry>,
   formats: Formats?,
@@ -45,15 +58,13 @@ test "any memory is the same after a restart, wherever in a store it's kept" (
   memory.set_formats(formats)
   for entry in entries + entries.reversed() { memory.add(entry.pair, entry.context) }
   if entries.get(1) is some(entry) { _ = memory.remove(entry.pair) }
+  check_after_restart(memory)
+}
 
-  with saved_state.Store = database.open_in("data") {
-    database.change(rules.no_caller(), (state, _) => state.put_everywhere(memory))
-    database.close()
-  }
-
-  with saved_state.Store = database.open_in("data") {
-    found = try database.state().found_everywhere()
-    expect found.map(one => (one.formats, one.entries()))
-      == List.filled(7, (formats, memory.entries()))
-  }
+test "so is one whose pair was added again, or removed" {
+  var memory = Memory.new()
+  pair = Pair { source: [], target: [] }
+  memory.add(pair)
+  if each(true, false) { memory.add(pair) } else { _ = memory.remove(pair) }
+  check_after_restart(memory)
 }
