@@ -207,6 +207,10 @@ pub Memory is Json, Bytes<bytes.Anywhere>
 pub Memory is Bytes<bytes.InStore>
 
 pub Memory is StandIn {
+  // Reading renumbers the additions, but only their order shows. Without this, a store would
+  // compare the private fields, and refuse any memory whose pair was added again or removed.
+  is_lossless = true
+
   fn stand_in(self) -> Saved {
     claim result.value.entries == @entries() and result.value.formats == @formats
 
