@@ -655,6 +655,44 @@ test "a copy that would read as another number is left for a person, and holds n
     == ["91 siehe Abschnitt 3.2 auf Seite 15", "3.2 to 4.100: number_format", "14 to 15: replaced"]
 }
 
+fn new_dose(dose: Str, formats: Formats?) -> List<Text> {
+  var memory = memory_of("take 500mg daily", "täglich 500mg nehmen")
+  memory.set_formats(formats)
+  described(memory.suggest([word("take"), number(dose), word("daily")]))
+}
+
+fn copied_dose(dose: Str) -> List<Text> {
+  ["91 täglich {dose} nehmen", "500mg to {dose}: replaced", "needs nobody"]
+}
+
+test "a number isn't copied if it has a figure that misleads" {
+  dose = each("1,000mg", "1.125%", "$1,050", "\u{2212}1,050", "5-1,000mg", "1,05mg", "v4.100")
+  expect new_dose(dose, english_to_german)
+    == ["91 täglich 500mg nehmen", "500mg to {dose}: number_format"]
+}
+
+test "it's copied if each figure reads alike, or doesn't read in the target's format" {
+  dose = each("250mg", "1000mg", "2.5mg", "10:30", "$1,050.50", "v4.1.2")
+  expect new_dose(dose, english_to_german) == copied_dose(dose)
+}
+
+test "no figure misleads without formats, or with the same one on both sides" {
+  formats = each(none, some(Formats { source: samples.english, target: samples.english }))
+  expect new_dose("1,000mg", formats) == copied_dose("1,000mg")
+}
+
+test "a figure that misleads holds back no other number" {
+  course = pair("take 500mg for 3 days", "3 Tage 500mg nehmen")
+  expect lookup(course, "take 1,000mg for 5 days", english_to_german)
+    == ["90 5 Tage 500mg nehmen", "500mg to 1,000mg: number_format", "3 to 5: replaced"]
+}
+
+test "a label whose own figure misleads isn't replaced, since it may be another amount" {
+  recipe = pair("mix 1,500g with 1.500g", "1.500g mit 1,500g mischen")
+  expect lookup(recipe, "mix 800g with 1.500g", english_to_german)
+    == ["93 1.500g mit 1,500g mischen", "1,500g to 800g: number_format"]
+}
+
 test "two numbers of a source that read alike are a repeated one" {
   parts = pair("send 1,000 of 1000 parts", "1.000 Teile senden")
   expect lookup(parts, "send 900 of 1000 parts", english_to_german)

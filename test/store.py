@@ -10,3 +10,4 @@ expect(server.open(), [BUTTON])
 
 server.save([BUTTON, with_formats(DOSE), DOSE])
 expect(server.open(), [BUTTON, with_formats(DOSE), DOSE])
+expect(server.answers(), [[], ["90 5 Tage 500mg nehmen"], ["90 5 Tage 1,000mg nehmen"]])
