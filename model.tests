@@ -137,11 +137,31 @@ fn is_repeated(value: Token, source: [Token], formats: Formats?) -> Bool {
   })
 }
 
+// Splits a text at all but its digits and marks, and trims the marks off each piece.
+fn figures(text: Str, formats: Formats) -> List<Text> {
+  marks = [formats.source.decimal, formats.source.group, formats.target.decimal, formats.target.group]
+  runs = text.char_list().split_where(c => not c.is_digit() and not marks.has(c))
+  runs.filter_map(run => {
+    first = try run.find_where(c => not marks.has(c))
+    last = try run.find_last_where(c => not marks.has(c))
+    Text.from_chars(run[first..last + 1])
+  })
+}
+
+pub fn misleads(token: Token, formats: Formats) -> Bool {
+  figures(token.text, formats).any(text => {
+    figure = Token { ..token, text }
+    reading(figure, formats.target) is not none
+      and not read_alike(figure, formats.source, figure, formats.target)
+  })
+}
+
 // What takes the counterpart's place when one value changes to another, if anything may.
 fn written(earlier: Token, current: Token, counterpart: Token, formats: Formats?) -> Token? {
   both = formats else return current
   if current.kind != :number { return current }
   if is_label(counterpart, earlier, both) {
+    if misleads(counterpart, both) or misleads(current, both) { return none }
     if reading(current, both.target) is none { return current }
     return if read_alike(current, both.source, current, both.target) { current } else { none }
   }

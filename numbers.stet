@@ -179,6 +179,49 @@ pub spec fn keeps_value(
     or (replaces_label and written == current and stated_in_target(written, formats) is none)
 }
 
+// Some figure of this number reads in the target's format, and doesn't read alike in the source's.
+pub spec fn stated_misleading(token: Token, formats: Formats?) -> Bool {
+  token.kind == :number and formats is some(both) and both.any_figure_misleads(chars_of(token.text))
+}
+
+spec fn Formats.any_figure_misleads(self, chars: [Char]) -> Bool {
+  opaque
+
+  any start in 0..chars.size {
+    any end in start + 1..=chars.size {
+      @is_figure(chars, start, end) and @is_misread(chars[start..end])
+    }
+  }
+}
+
+spec fn Formats.is_misread(self, figure: [Char]) -> Bool {
+  @target.stated_signed(figure) is some(reading) and @source.stated_signed(figure) != reading
+}
+
+// A figure is a run of digits and marks that has a digit at each end, and that no longer run joins
+// to another digit.
+spec fn Formats.is_figure(self, chars: [Char], start: Int, end: Int) -> Bool {
+  0 <= start < end <= chars.size
+    and chars[start].is_digit()
+    and chars[end - 1].is_digit()
+    and @is_run(chars, start, end)
+    and (every at in 0..start { not (chars[at].is_digit() and @is_run(chars, at, start)) })
+    and (every at in end..chars.size { not (chars[at].is_digit() and @is_run(chars, end, at)) })
+}
+
+spec fn Formats.is_run(self, chars: [Char], start: Int, end: Int) -> Bool {
+  require 0 <= start <= end <= chars.size
+
+  every at in start..end {
+    c = chars[at]
+    c is '0'..='9'
+      or c == @source.decimal
+      or c == @source.group
+      or c == @target.decimal
+      or c == @target.group
+  }
+}
+
 spec fn Formats.is_rewriting(self, before: [Char], after: [Char]) -> Bool {
   after.size == before.size and every at in 0..before.size {
     if before[at] == @source.decimal {

@@ -117,7 +117,8 @@ pub fn random_format(edit rng: Rng) -> NumberFormat {
 // In English. Many read alike, or nearly do, or look like one another in German, or don't read.
 const amounts: List<Text> = [
   "1000", "1,000", "1.000", "+1000", "-1,000", "01000", "1000.0", "1,000.0", "1", "2.5", "2,5",
-  "2.50", "12,345,678.9", "12345678.9", "0,500", "4.1.2", "10:30",
+  "2.50", "12,345,678.9", "12345678.9", "0,500", "4.1.2", "10:30", "500mg", "1,000mg", "1.000mg",
+  "2.5mg", "$1,050.50", "5-1,000",
 ]
 
 // Puts a format's marks in place of the English ones.

@@ -400,6 +400,9 @@ pub fn Memory.suggest(
   // Nor a number whose value isn't the one in their sentence.
   claim every found in result { keeps_values(found, @formats) }
 
+  // Nor a copied number that has a figure which their readers would take for another value.
+  claim every found in result { copies_nothing_misleading(found, @formats) }
+
   // Nor markup that neither they nor the translator wrote.
   claim every found in result { has_whole_markup(found, sentence) }
 
@@ -588,6 +591,7 @@ fn suggestion(
   claim marks_case_only_in_words(result, ignore_case)
   claim keeps_converted_numbers(result, formats)
   claim keeps_values(result, formats)
+  claim copies_nothing_misleading(result, formats)
   claim has_whole_markup(result, sentence)
   claim repair.keeps_unchanged(result.target, pair.target, result.marks, formats)
   claim result.pair == pair
@@ -665,6 +669,15 @@ spec fn keeps_values(found: Suggestion, formats: Formats?) -> Bool {
       found.target.get(at) is some(written)
         and numbers.keeps_value(written, current, is_label, formats)
     }
+  }
+}
+
+spec fn copies_nothing_misleading(found: Suggestion, formats: Formats?) -> Bool {
+  every at, written in found.target {
+    found.pair.target.get(at) is some(stored)
+      and if written != stored and numbers.stated_in_target(stored, formats) is none {
+        not numbers.stated_misleading(written, formats)
+      }
   }
 }
 
