@@ -95,13 +95,16 @@ A number *reads* in a format if its whole text is an optional `+` or `-`, a whol
 | A number's counterpart | The new number |
 |-|-|
 | Reads alike with it | Has to read in the source's format. It gets the target's marks, and keeps its sign, its digits and your sentence's grouping. |
-| Or is a *label*, such as section 3.2, which has the same text and doesn't read in the target's format | Is copied. The copy has to either not read in the target's format, or read alike with your sentence's number. |
+| Or is a *label*, such as section 3.2, which has the same text and doesn't read in the target's format | Is copied. The copy has to either not read in the target's format, or read alike with your sentence's number. Neither it nor the label may have a figure that misleads. |
+
+A *figure* in a number token is a longest run of ASCII digits and either format's marks, with any marks at its ends left off. It *misleads* if it reads in the target's format, but doesn't read alike with the same text in the source's. A German would read "1,000mg" as 1 mg, so that doesn't replace the label "500mg".
 
 Marks show the old source's and your sentence's tokens as they were written. A `:replaced` mark's position says where the target has the new one.
 
 The limits:
 - Only groups of three are known, so "12,34,567" doesn't read.
 - A label that looks like a quantity is taken for one. "section 3" changed to 3.2 gives "Abschnitt 3,2", unless it's stored as a name. Words, names and tags are never read as numbers.
+- Labels are never rewritten. "2.5mg" is still copied with its English point, and "1,000,000mg" with its commas, since neither figure reads in German. So give units and symbols as tokens of their own.
 
 A memory with no formats is saved just as it was before there were any, so older files open with none. One with formats can't be opened by an older version of the package.
 

@@ -139,7 +139,12 @@ fn is_repeated(value: Token, source: [Token], formats: Formats?) -> Bool {
 
 // Splits a text at all but its digits and marks, and trims the marks off each piece.
 fn figures(text: Str, formats: Formats) -> List<Text> {
-  marks = [formats.source.decimal, formats.source.group, formats.target.decimal, formats.target.group]
+  marks = [
+    formats.source.decimal,
+    formats.source.group,
+    formats.target.decimal,
+    formats.target.group,
+  ]
   runs = text.char_list().split_where(c => not c.is_digit() and not marks.has(c))
   runs.filter_map(run => {
     first = try run.find_where(c => not marks.has(c))

@@ -49,7 +49,12 @@ fn NumberFormat.reading(self, token: Token) -> Reading? {
   claim result == @stated_reading(token)
 
   if token.kind != :number { return none }
-  chars = token.text.char_list()
+  @reading_of(token.text.char_list())
+}
+
+fn NumberFormat.reading_of(self, chars: [Char]) -> Reading? {
+  claim result == @stated_signed(chars)
+
   sign = if chars.first() is some('+' | '-') { chars.first() } else { none }
   unsigned = chars[Int(sign is not none)..]
   point = unsigned.find(@decimal) else unsigned.size
@@ -96,12 +101,57 @@ fn is_grouped(whole: [Char], mark: Char) -> Bool {
 // Whether a new value would still say the same in this counterpart's place. A counterpart that
 // doesn't read is one that the translator copied, such as a label or a name.
 pub fn can_carry(current: Token, counterpart: Token, formats: Formats?) -> Bool {
-  claim result == fits(current, stated_in_target(counterpart, formats) is not none, formats)
+  claim result == fits(current, counterpart, formats)
 
   if in_target(counterpart, formats) is not none { return in_source(current, formats) is not none }
+  if is_misleading(counterpart, formats) or is_misleading(current, formats) { return false }
   as_copied = in_target(current, formats)
   as_copied is none or as_copied == in_source(current, formats)
 }
+
+// Whether it's a number that has a figure which the target's readers would misread, as a German
+// would the 1,000 of "1,000mg".
+fn is_misleading(token: Token, formats: Formats?) -> Bool {
+  claim result == stated_misleading(token, formats)
+
+  both = formats else return false
+  token.kind == :number and both.has_misleading_figure(token.text.char_list())
+}
+
+fn Formats.has_misleading_figure(self, chars: [Char]) -> Bool {
+  claim result == @any_figure_misleads(chars)
+
+  var start = 0
+  while start < chars.size {
+    if not chars[start].is_digit() {
+      start += 1
+      continue
+    }
+
+    end = @end_of_figure(chars, start)
+    as_read = @target.reading_of(chars[start..end])
+    if as_read is not none and as_read != @source.reading_of(chars[start..end]) { return true }
+    start = end
+  }
+
+  false
+}
+
+// Follows the digits and marks from a digit, and returns the position after the last digit.
+fn Formats.end_of_figure(self, chars: [Char], start: Size) -> Size {
+  var end = start + 1
+  for at in start + 1..chars.size {
+    if chars[at].is_digit() {
+      end = at + 1
+    } else if not @source.has_mark(chars[at]) and not @target.has_mark(chars[at]) {
+      break
+    }
+  }
+
+  end
+}
+
+fn NumberFormat.has_mark(self, c: Char) -> Bool { c == @decimal or c == @group }
 
 // Returns a new value as it's written in this counterpart's place.
 pub fn carried(current: Token, counterpart: Token, formats: Formats?) -> Token {
@@ -144,10 +194,15 @@ pub spec fn read_alike(of_source: Token, of_target: Token, formats: Formats?) ->
     and stated_in_target(of_target, formats) == reading
 }
 
-// In place of a counterpart that reads alike, a new number has to read in the source's format. The
-// copy that takes a label's place has to either not read in the target's, or read alike.
-pub spec fn fits(current: Token, replaces_alike: Bool, formats: Formats?) -> Bool {
-  if replaces_alike { return stated_in_source(current, formats) is not none }
+// In place of a counterpart that reads, a new number has to read in the source's format. The copy
+// that takes a label's place has to either not read in the target's, or read alike, and neither it
+// nor the label may have a figure that misleads.
+pub spec fn fits(current: Token, counterpart: Token, formats: Formats?) -> Bool {
+  if stated_in_target(counterpart, formats) is not none {
+    return stated_in_source(current, formats) is not none
+  }
+
+  if stated_misleading(counterpart, formats) or stated_misleading(current, formats) { return false }
   stated_in_target(current, formats) is none or read_alike(current, current, formats)
 }
 

@@ -1,6 +1,6 @@
 import random
 import ./model
-import ./samples { english, french, german, random_format, random_number }
+import ./samples { english, english_to_german, french, german, random_format, random_number }
 
 fn number(text: Str) -> Token { Token { kind: :number, text } }
 
@@ -67,5 +67,53 @@ test "reading agrees with the model" (seed: u64, any_text: Text) {
   for _ in 0..50 {
     token = random_number(edit rng, format)
     expect format.reading(token) == model.reading(token, format)
+  }
+}
+
+fn misleads_a_german(text: Str) -> Bool { is_misleading(number(text), english_to_german) }
+
+test misleads_a_german {
+  ""            => false
+  ".,"          => false
+  ",500."       => false
+  ".,1,000,."   => true
+  "1,,000"      => false
+  "2.5x1,000"   => true
+  "1,000x2.5"   => true
+  "1,x000"      => false
+  "1,\u{660}00" => false
+  "1,000,000mg" => false
+  "1.000.000mg" => true
+}
+
+test "a figure runs through the marks of both formats" {
+  to_french = Formats { source: english, target: french }
+  expect is_misleading(number("1\u{202f}000mg"), to_french)
+  expect not is_misleading(number("$1,050.50"), to_french)
+}
+
+test "only a number has figures" {
+  token = Token { kind: each(:word, :name, :tag), text: "1,000mg" }
+  expect not is_misleading(token, english_to_german)
+}
+
+test "finding a figure that misleads agrees with the model" (seed: u64) {
+  var rng = random.new(seed)
+  formats = samples.random_formats(edit rng)
+  pieces: List<Text> = [
+    "1",
+    "000",
+    "25",
+    "x",
+    "-",
+    "{formats.source.decimal}",
+    "{formats.source.group}",
+    "{formats.target.decimal}",
+    "{formats.target.group}",
+  ]
+
+  for size in 0..50 {
+    token = number(List.filled_by(size % 12, _ => pieces[rng.below(pieces.size)]).join(""))
+    expect is_misleading(token, formats) == model.misleads(token, formats)
   }
 }

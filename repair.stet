@@ -349,8 +349,11 @@ spec fn first_reason(
   if counterparts_in(target, earlier, formats) > 1 { return :repeated_in_target }
   if earlier.kind == :number and doubts.converted_numbers { return :converted_numbers }
   if earlier.kind == :tag and doubts.tags_differ { return :tags_differ }
-  replaces_alike = any token in target { numbers.read_alike(earlier, token, formats) }
-  if not numbers.fits(current, replaces_alike, formats) { return :number_format }
+  has_a_place = any token in target {
+    is_counterpart(token, earlier, formats) and numbers.fits(current, token, formats)
+  }
+
+  if not has_a_place { return :number_format }
   none
 }
 
@@ -361,7 +364,7 @@ pub spec fn is_safe(mark: Mark, source: [Token], target: [Token], formats: Forma
     is_unambiguous(earlier, current, source, target, formats)
       and at < target.size
       and is_counterpart(target[at], earlier, formats)
-      and numbers.fits(current, numbers.stated_in_target(target[at], formats) is not none, formats)
+      and numbers.fits(current, target[at], formats)
   } else {
     true
   }

@@ -16,7 +16,7 @@ pub proof fn carrying_keeps_the_value(
   formats: Formats?,
 ) {
   require is_carried(written, current, counterpart, formats)
-  require fits(current, stated_in_target(counterpart, formats) is not none, formats)
+  require fits(current, counterpart, formats)
   claim keeps_value(written, current, stated_in_target(counterpart, formats) is none, formats)
 
   if formats is some(both) and stated_in_target(counterpart, formats) is not none {
