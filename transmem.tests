@@ -107,9 +107,25 @@ test "a number that only the source has holds nothing back" {
     == ["95 eine von 4 Dateien wählen", "3 to 4: replaced", "needs nobody"]
 }
 
-test "a name that only the target has holds nothing back" {
+test "a name that's translated holds nothing back" {
   expect lookup(pair("@Ann flew to @Munich", "@Ann flog nach @München"), "@Bo flew to @Munich")
     == ["93 @Bo flog nach @München", "Ann to Bo: replaced", "needs nobody"]
+}
+
+test "a second spelling holds back the names, but not a number or a perfect match" {
+  files = pair("@Ann opened her 3 files", "@Ann öffnete @Anns 3 Dateien")
+  expect lookup(files, "@Bo opened her 4 files", english_to_german)
+    == ["90 @Ann öffnete @Anns 4 Dateien", "Ann to Bo: extra_names", "3 to 4: replaced"]
+  expect lookup(files, "@Ann opened her 3 files", english_to_german)
+    == ["100 @Ann öffnete @Anns 3 Dateien", "needs nobody"]
+  expect lookup(pair("fly to @Munich", "nach @München ( @Munich ) fliegen"), "fly to @Cologne")
+    == ["91 nach @München ( @Munich ) fliegen", "Munich to Cologne: extra_names"]
+}
+
+test "a name that the target repeats isn't an extra one" {
+  told = pair("@Ann told @Bo she left", "@Ann sagte @Bo dass @Ann ging")
+  expect lookup(told, "@Ann told @Cy she left", english_to_german)
+    == ["95 @Ann sagte @Cy dass @Ann ging", "Bo to Cy: replaced", "needs nobody"]
 }
 
 test "tags that would come out in the wrong order are left for a person" {
