@@ -99,3 +99,10 @@ pub spec fn has_new_number(source: [Token], target: [Token], formats: Formats?) 
     token.kind == :number and not any value in source { is_counterpart(token, value, formats) }
   }
 }
+
+// How many names there are, if a repeated one counts once.
+pub spec fn different_names(tokens: [Token]) -> Int {
+  last = tokens.last() else return 0
+  before = tokens[..tokens.size - 1]
+  different_names(before) + Int(last.kind == :name and not before.has(last))
+}

@@ -198,9 +198,11 @@ pub fn repaired(
   var tokens = each_replaced(source, target, sentence, certain, formats)
   keeps_numbers = is_converted(source, target, formats)
   keeps_tags = tags_differ(tokens, sentence)
+  keeps_names = has_extra_names(source, target)
   for at, token in target {
     if token.kind == :number and keeps_numbers { tokens[at] = token }
     if token.kind == :tag and keeps_tags { tokens[at] = token }
+    if token.kind == :name and keeps_names { tokens[at] = token }
   }
 
   tokens
@@ -234,6 +236,16 @@ fn is_converted(source: [Token], target: [Token], formats: Formats?) -> Bool {
   not target.all(token => {
     token.kind != :number or source.any(value => is_counterpart(token, value, formats))
   })
+}
+
+fn has_extra_names(source: [Token], target: [Token]) -> Bool {
+  spellings(target).size > spellings(source).size
+}
+
+fn spellings(tokens: [Token]) -> List<Text> {
+  var names = tokens.filter(token => token.kind == :name).map(token => token.text).sorted()
+  names.dedup()
+  names
 }
 
 fn tags_differ(a: [Token], b: [Token]) -> Bool {
@@ -299,6 +311,7 @@ fn pairing_mark(
     :converted_numbers => a.kind == :number and is_converted(source, target, formats)
     :tags_differ => a.kind == :tag and keeps_tags
     :number_format => found.any(token => written(a, b, token, formats) is none)
+    :extra_names => a.kind == :name and has_extra_names(source, target)
   })
 
   if doubts.first() is some(reason) { return :changed(a, b, reason) }

@@ -32,6 +32,7 @@ pub table Reason      | description: Str {
   converted_numbers   | "the old target has a number that the old source doesn't"
   tags_differ         | "the target's tags wouldn't be the new sentence's, in the same order"
   number_format       | "the new number can't safely be written in the target's format"
+  extra_names         | "the old target has more different names than the old source"
 }
 
 pub fn Mark.needs_human(self) -> Bool {

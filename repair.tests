@@ -128,11 +128,11 @@ fn to_german(source: Str, target: Str, current: Str) -> Text {
   reuse(source, target, current, english_to_german)
 }
 
-test "number_format comes after every other reason" {
+test "number_format comes after every other reason that a number can have" {
   expect to_german("pay 5", "zahle 5", "pay 1,05") == "zahle 5 [5: number_format]"
   expect to_german("pay 5", "zahle 5 ( 8 )", "pay 1,05") == "zahle 5 ( 8 ) [5: converted_numbers]"
   expect to_german("pay 5", "5 ja 5", "pay 1,05") == "5 ja 5 [5: repeated_in_target]"
-  expect Reason.all.last() == :number_format
+  expect Reason.all.last_items(2) == [:number_format, :extra_names]
 }
 
 test "tags that are held back don't change a number's reason" {

@@ -7,7 +7,7 @@ pub module
 import bytes { Bytes }
 import format { Levels, Reader }
 import json { Json }
-import ./counterparts { is_counterpart }
+import ./counterparts { different_names, is_counterpart }
 import ./letter_case
 import ./numbers
 import ./ranking { Fit, Query }
@@ -403,6 +403,9 @@ pub fn Memory.suggest(
   // Nor a copied number that has a figure which their readers would take for another value.
   claim every found in result { copies_nothing_misleading(found, @formats) }
 
+  // Nor a target in which only one spelling of a name has changed.
+  claim every found in result { keeps_extra_names(found) }
+
   // Nor markup that neither they nor the translator wrote.
   claim every found in result { has_whole_markup(found, sentence) }
 
@@ -592,6 +595,7 @@ fn suggestion(
   claim keeps_converted_numbers(result, formats)
   claim keeps_values(result, formats)
   claim copies_nothing_misleading(result, formats)
+  claim keeps_extra_names(result)
   claim has_whole_markup(result, sentence)
   claim repair.keeps_unchanged(result.target, pair.target, result.marks, formats)
   claim result.pair == pair
@@ -679,6 +683,16 @@ spec fn copies_nothing_misleading(found: Suggestion, formats: Formats?) -> Bool 
         not numbers.stated_misleading(written, formats)
       }
   }
+}
+
+// If the old target has more different names than its source, its names come back as they were,
+// and no change to a name is passed off as done.
+spec fn keeps_extra_names(found: Suggestion) -> Bool {
+  if different_names(found.pair.target) <= different_names(found.pair.source) { return true }
+  repair.of_kind(found.target, :name) == repair.of_kind(found.pair.target, :name)
+    and every mark in found.marks {
+      if mark is :replaced(earlier, current, _) { earlier.kind != :name and current.kind != :name }
+    }
 }
 
 // The tags, read in order, are either exactly the stored target's or exactly the sentence's.
