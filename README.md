@@ -58,16 +58,18 @@ A value is replaced only if all of these hold. Otherwise the old target keeps it
 - If it's a number, every number of the old target is a counterpart of one in the old source. Otherwise no number is replaced, and the reason is `converted_numbers`. A number that only the source has, such as one that was spelled out, holds nothing back.
 - If it's a tag, making every tag replacement that the first three conditions allow would leave the target with exactly the new sentence's tags, in the same order. Otherwise no tag is replaced, and the reason is `tags_differ`.
 - If it's a number and the memory has formats, the new one can be written in its counterpart's place (below). Otherwise the reason is `number_format`, which holds back no other number.
+- If it's a name, the old target has no more different names than the old source. Otherwise no name is replaced, and the reason is `extra_names`. Names are compared byte for byte, and a repeated one counts once.
 
-The first reason that applies is given. `converted_numbers` and `tags_differ` each hold back their own kind of value alone.
+The first reason that applies is given. `converted_numbers`, `tags_differ` and `extra_names` each hold back their own kind of value alone.
 
 Without formats, the new value is copied as it's written, so set them if your languages write numbers differently. The package knows no grammar, so a plural or a case ending may need to change even when nothing is marked.
 
-Only mark a target's token as a value if it's copied from the source and nothing else depends on it. Tags have no syntax, so the package doesn't check that your sentence's or a stored target's are well formed.
+Only mark a target's token as a value if it's copied from the source and nothing else depends on it, or it's another spelling of a name. Tags have no syntax, so the package doesn't check that your sentence's or a stored target's are well formed.
 
-The rules for numbers and tags can't always be right:
-- Some good replacements are left for a person, such as the 9 in "9 to 5" stored as "9 bis 17", or a tag in a target that reorders its tags.
+The rules for numbers, tags and names can't always be right:
+- Some good replacements are left for a person, such as the 9 in "9 to 5" stored as "9 bis 17", a tag in a target that reorders its tags, or a name in a target that adds an unrelated one.
 - A conversion that brings in no new number isn't noticed. With "from floor 1 to floor 2" stored as "vom Erdgeschoss zum 1 Stock", changing the 1 replaces the wrong floor, with no mark. If you know of a conversion, store the target's numbers as words, and any change to them is marked.
+- A name's second spelling isn't noticed if it's stored as a word, or if the target also leaves out one of the source's names. "Ann öffnete Anns Datei" then becomes "Bo öffnete Anns Datei", with no mark. So store every spelling as a name.
 
 ## Number formats
 ```stet

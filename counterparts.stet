@@ -72,6 +72,25 @@ pub fn Stored.has_converted_numbers(self) -> Bool {
   })
 }
 
+// An extra name is probably another spelling of one of the source's, such as its possessive. It
+// would be left behind if that one changed.
+pub fn Stored.has_extra_names(self) -> Bool {
+  claim result == (different_names(@target) > different_names(@source))
+
+  count_names(@target) > count_names(@source)
+}
+
+fn count_names(tokens: [Token]) -> Int {
+  claim result == different_names(tokens)
+
+  var names = Set<Token>()
+  for token in tokens {
+    if token.kind == :name { names.add(token) }
+  }
+
+  names.size
+}
+
 // They read alike, or the target's token is a copy that doesn't read. With no formats nothing
 // reads, and nor does a name or a tag, so the counterpart of any of those is just a copy.
 pub spec fn is_counterpart(token: Token, value: Token, formats: Formats?) -> Bool {

@@ -4,7 +4,7 @@ part proofs/repair
 
 import ./alignment { Step }
 import ./counterparts {
-  Stored, counterparts_in, has_new_number, is_counterpart, is_repeat, times_in,
+  Stored, counterparts_in, different_names, has_new_number, is_counterpart, is_repeat, times_in,
 }
 import ./edits { stated_gap }
 import ./letter_case {
@@ -64,12 +64,13 @@ pub fn marks_for(
   trial = repaired(target, marks, formats)
   if tags_of(trial) != tags_of(sentence) { hold_back(edit marks, :tag, :tags_differ) }
   if stored.has_converted_numbers() { hold_back(edit marks, :number, :converted_numbers) }
+  if stored.has_extra_names() { hold_back(edit marks, :name, :extra_names) }
 
   proof holding_back_keeps_the_edits(proposed, marks, source, sentence, ignore_case)
   proof holding_back_keeps_the_proposals(proposed, marks)
   proof repair_makes_the_proposals(trial, proposed, source, target, sentence, formats)
   prove every mark in proposed {
-    if mark is :changed(a, b, :converted_numbers | :tags_differ | :number_format) {
+    if mark is :changed(a, b, :converted_numbers | :tags_differ | :number_format | :extra_names) {
       a.kind == :number and b.kind == :number
     }
   }
@@ -226,7 +227,11 @@ spec fn current_part(mark: Mark) -> [Token] {
 }
 
 // What holds back a whole kind of value.
-spec data Doubts { converted_numbers: Bool = false, tags_differ: Bool = false }
+spec data Doubts {
+  converted_numbers: Bool = false,
+  tags_differ: Bool = false,
+  extra_names: Bool = false,
+}
 
 pub spec fn follow_the_rules(
   marks: [Mark],
@@ -240,6 +245,7 @@ pub spec fn follow_the_rules(
     converted_numbers: has_new_number(source, target, formats),
     tags_differ: of_kind(target.map(token => unless_held_back(token, marks)), :tag)
       != of_kind(sentence, :tag),
+    extra_names: different_names(target) > different_names(source),
   }
 
   are_right(marks, doubts, source, target, sentence, formats, ignore_case)
@@ -257,7 +263,8 @@ spec fn unless_held_back(token: Token, marks: [Mark]) -> Token {
 // The token's new value, if this mark replaces it, or would if it weren't held back.
 spec fn proposal(mark: Mark, token: Token) -> Token? {
   match mark {
-    :replaced(a, b, _) | :changed(a, b, :converted_numbers | :tags_differ | :number_format)
+    :replaced(a, b, _)
+        | :changed(a, b, :converted_numbers | :tags_differ | :number_format | :extra_names)
       if a == token => b
     else => none
   }
@@ -355,6 +362,7 @@ spec fn first_reason(
   }
 
   if not has_a_place { return :number_format }
+  if earlier.kind == :name and doubts.extra_names { return :extra_names }
   none
 }
 

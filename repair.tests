@@ -103,6 +103,29 @@ test "a name is still replaced when both the numbers and the tags are held back"
     == "<b> @Bo lief 5 ( 8 ) <br> [<b>: tags_differ] [5: converted_numbers]"
 }
 
+test "one extra name holds back every name, and no other kind of value" {
+  expect reuse("<b> @Ann @Bo 5", "<b> @Ann @Anns @Bo 5", "<i> @Cy @Di 7")
+    == "<i> @Ann @Anns @Bo 7 [Ann: extra_names] [Bo: extra_names]"
+}
+
+test "names are counted byte for byte, and a repeated one counts once" {
+  expect ignoring_case("ask @Ann", "@Ann ( @ANN )", "ask @Bo") == "@Ann ( @ANN ) [Ann: extra_names]"
+  expect reuse("@Cy , @Cy or @Ann", "@Cy oder @Ann @Anns", "@Cy , @Cy or @Bo")
+    == "@Cy oder @Ann @Anns [Ann: extra_names]"
+}
+
+test "extra_names comes after every other reason" {
+  expect reuse("ask @Ann", "@Anns @Bo", "ask @Cy") == "@Anns @Bo [Ann: missing_from_target]"
+  expect reuse("ask @Ann", "@Ann @Ann @Bo", "ask @Cy") == "@Ann @Ann @Bo [Ann: repeated_in_target]"
+}
+
+test "a second spelling that adds to no count of names isn't noticed, as README.md warns" {
+  expect reuse("@Ann opened her file", "@Ann öffnete Anns Datei", "@Bo opened her file")
+    == "@Bo öffnete Anns Datei"
+  expect reuse("@Ann gave @Cy hers", "@Ann gab ihm @Anns", "@Bo gave @Cy hers")
+    == "@Bo gab ihm @Anns"
+}
+
 test "a word that's spelled like a name isn't its counterpart" {
   expect reuse("ask @May", "im May @May fragen", "ask @Bo") == "im May @Bo fragen"
 }

@@ -170,11 +170,12 @@ proof fn repair_makes_the_proposals(
 
 spec fn is_held_back(token: Token, marks: [Mark]) -> Bool {
   any mark in marks {
-    mark is :changed(a, _, :converted_numbers | :tags_differ | :number_format) and a == token
+    mark is :changed(a, _, :converted_numbers | :tags_differ | :number_format | :extra_names)
+      and a == token
   }
 }
 
-// If one tag is replaced, none was held back, and holding back a number changes no tag.
+// If one tag is replaced, none was held back, and holding back another value changes no tag.
 pub proof fn replaced_tags_match_the_sentence(
   tokens: [Token],
   marks: [Mark],
@@ -191,8 +192,8 @@ pub proof fn replaced_tags_match_the_sentence(
   claim if replaces_any(marks, :tag) { of_kind(tokens, :tag) == of_kind(sentence, :tag) } by {
     trial = target.map(token => unless_held_back(token, marks))
     prove every mark in marks {
-      if mark is :changed(a, b, :converted_numbers | :tags_differ | :number_format) {
-        a.kind == :number and b.kind == :number
+      if mark is :changed(a, b, :converted_numbers | :tags_differ | :number_format | :extra_names) {
+        a.kind != :tag and b.kind == a.kind
       }
     }
 
