@@ -84,7 +84,12 @@ fn count_names(tokens: [Token]) -> Int {
   claim result == different_names(tokens)
 
   var names = Set<Token>()
-  for token in tokens {
+  for at, token in tokens {
+    invariant names.size == different_names(tokens[..at])
+    invariant every one: Token {
+      names.has(one) == (one.kind == :name and tokens[..at].has(one))
+    }
+
     if token.kind == :name { names.add(token) }
   }
 

@@ -123,6 +123,17 @@ fn Formats.has_misleading_figure(self, chars: [Char]) -> Bool {
 
   var start = 0
   while start < chars.size {
+    // No figure spans this position, and none before it misleads.
+    invariant every a in 0..start {
+      every b in start..chars.size {
+        not (chars[a].is_digit() and chars[b].is_digit() and @is_run(chars, a, b))
+      }
+    }
+
+    invariant every a in 0..start {
+      every b in a + 1..=chars.size { not (@is_figure(chars, a, b) and @is_misread(chars[a..b])) }
+    }
+
     if not chars[start].is_digit() {
       start += 1
       continue
@@ -139,6 +150,11 @@ fn Formats.has_misleading_figure(self, chars: [Char]) -> Bool {
 
 // Follows the digits and marks from a digit, and returns the position after the last digit.
 fn Formats.end_of_figure(self, chars: [Char], start: Size) -> Size {
+  proved require start < chars.size and chars[start].is_digit()
+  claim start < result <= chars.size and chars[result - 1].is_digit()
+  claim @is_run(chars, start, result)
+  claim every at in result..chars.size { not (chars[at].is_digit() and @is_run(chars, result, at)) }
+
   var end = start + 1
   for at in start + 1..chars.size {
     if chars[at].is_digit() {

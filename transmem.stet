@@ -609,6 +609,7 @@ fn suggestion(
   )
   proof repair.unreplaced_kind_is_kept(:number, target, marks, pair.source, pair.target, formats)
   proof repair.unreplaced_kind_is_kept(:tag, target, marks, pair.source, pair.target, formats)
+  proof repair.unreplaced_kind_is_kept(:name, target, marks, pair.source, pair.target, formats)
   proof repair.replaced_tags_match_the_sentence(
     target, marks, pair.source, pair.target, sentence, formats, ignore_case,
   )

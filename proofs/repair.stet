@@ -52,14 +52,22 @@ pub proof fn unchanged_values_are_kept(
     }
   } by {
     if marks[j] is :replaced(value, _, _) {
-      others = marks[..j] + marks[j + 1..]
       prove source
         == marks[..j].flat_map(earlier_part) + [value] + marks[j + 1..].flat_map(earlier_part)
-      prove times_in(others.flat_map(earlier_part), value, formats) == 0
-      prove every one in others {
-        every token in earlier_part(one) { not is_repeat(token, value, formats) }
-      }
+      absent_value_is_not_marked_same(marks[..j], value, formats)
+      absent_value_is_not_marked_same(marks[j + 1..], value, formats)
     }
+  }
+}
+
+proof fn absent_value_is_not_marked_same(marks: [Mark], value: Token, formats: Formats?) {
+  require times_in(marks.flat_map(earlier_part), value, formats) == 0
+  claim every mark in marks {
+    if mark is :same(other) { not is_repeat(other, value, formats) }
+  }
+
+  if marks.size > 0 {
+    absent_value_is_not_marked_same(marks[..marks.size - 1], value, formats)
   }
 }
 
@@ -191,6 +199,14 @@ pub proof fn replaced_tags_match_the_sentence(
     follow_the_rules(marks, source, target, sentence, formats, ignore_case)
   claim if replaces_any(marks, :tag) { of_kind(tokens, :tag) == of_kind(sentence, :tag) } by {
     trial = target.map(token => unless_held_back(token, marks))
+    prove of_kind(trial, :tag) == of_kind(sentence, :tag)
+    prove every mark in marks { mark is not :changed(_, _, :tags_differ) }
+    prove every mark in marks {
+      if mark is :changed(a, _, :number_format) { a.kind == :number }
+    } by {
+      if mark is :changed(a, b, :number_format) { other_values_always_fit(a, b, target, formats) }
+    }
+
     prove every mark in marks {
       if mark is :changed(a, b, :converted_numbers | :tags_differ | :number_format | :extra_names) {
         a.kind != :tag and b.kind == a.kind
@@ -199,6 +215,21 @@ pub proof fn replaced_tags_match_the_sentence(
 
     repair_makes_the_proposals(tokens, marks, source, target, sentence, formats)
     other_kinds_are_ignored(:tag, tokens, trial)
+  }
+}
+
+proof fn other_values_always_fit(
+  earlier: Token,
+  current: Token,
+  target: [Token],
+  formats: Formats?,
+) {
+  claim if earlier.kind != :number
+      and current.kind != :number
+      and counterparts_in(target, earlier, formats) > 0 {
+    any token in target {
+      is_counterpart(token, earlier, formats) and numbers.fits(current, token, formats)
+    }
   }
 }
 
