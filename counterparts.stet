@@ -85,7 +85,6 @@ fn count_names(tokens: [Token]) -> Int {
 
   var names = Set<Token>()
   for at, token in tokens {
-    invariant names.size == different_names(tokens[..at])
     invariant every one: Token {
       names.has(one) == (one.kind == :name and tokens[..at].has(one))
     }

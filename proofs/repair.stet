@@ -199,8 +199,6 @@ pub proof fn replaced_tags_match_the_sentence(
     follow_the_rules(marks, source, target, sentence, formats, ignore_case)
   claim if replaces_any(marks, :tag) { of_kind(tokens, :tag) == of_kind(sentence, :tag) } by {
     trial = target.map(token => unless_held_back(token, marks))
-    prove of_kind(trial, :tag) == of_kind(sentence, :tag)
-    prove every mark in marks { mark is not :changed(_, _, :tags_differ) }
     prove every mark in marks {
       if mark is :changed(a, _, :number_format) { a.kind == :number }
     } by {
