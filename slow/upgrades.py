@@ -29,11 +29,11 @@ def random_memory(size):
     return entries
 
 
-# Each change to how a memory is saved adds a file to saved/.
-commits = run(PACKAGE, "git", "log", "--format=%h", "--", "saved").split()
+# The versions whose saved types differ. When a ticket changes saved/, add one that it ends with.
+commits = ["34728cc", "da26b71", "c6e78ee", "979f19b", "69c30d2", "94ef590", "edd3703"]
 ways = sorted({path.name.removesuffix(".stet.txt") for path in HERE.glob("*.stet.txt")} - {"main"})
 
-for commit in commits:
+for commit in sys.argv[1:] or commits:
     source = run(PACKAGE, "git", "show", f"{commit}:transmem.stet")
     has_formats = "set_formats" in source
     for way in ways:

@@ -1,5 +1,10 @@
 #!/usr/bin/env python3
-"""A program from the last version that stores refused opens its memories, with their formats."""
+"""A program that saved formats opens its memories, after the confirmations in README.md."""
+
+import sys
+from pathlib import Path
+
+sys.path.insert(0, str(Path(__file__).resolve().parent.parent / "test"))
 
 from callers import DOSE, MEMORY_SAME, SAVED_SAME, Caller, expect, with_formats
 
