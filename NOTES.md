@@ -1,7 +1,7 @@
 # Notes
 
 ## Open questions about the spec
-None.
+- May a caller from before formats be asked to change a line? If its own type holds a memory and says a bare `is Bytes`, it has to name the use, as README.md shows. The ticket only allows such a change in so many words for callers of 94ef590. The alternative would leave bytes that were saved with formats unreadable by `bytes.try_decode<Memory>`, against rule 15.
 
 ## Rules that must always hold
 1. A perfect score means that the source is identical to my sentence, and an identical source always gets one.

@@ -32,7 +32,7 @@ demo/main.stet goes on to print each mark.
 | `memory.suggest(sentence, context, min_score: 70, limit: 5, ignore_case: false)` | Returns suggestions, best first. Only the sentence is required. For no limit, pass `memory.size()`. |
 | `memory.remove(pair)`, `has(pair)`, `size()`, `entries()` | Forget a pair, or see what's stored. |
 | `memory.set_formats(formats)`, `memory.formats` | Set or read how the two languages write numbers. A new memory has none, and `set_formats(none)` clears them. |
-| `json.encode(memory)`, `json.decode<Memory>(text)` | Save a memory, with any formats, and read it back. `bytes.encode` and `bytes.try_decode` work too. |
+| `json.encode(memory)`, `json.decode<Memory>(text)` | Save a memory, with any formats, and read it back. `bytes.encode` and `bytes.try_decode` work too, and so does Stet's store. See Saving and upgrading. |
 
 A `Suggestion` has the stored `pair`, its `score`, its `matching_sides`, the repaired `target`, and `marks` that cover the old source and the new sentence in order. `:same` and `:replaced` marks need nobody. `:changed` (with a reason), `:removed` and `:added` do, and `differences()` returns just those.
 
@@ -108,8 +108,6 @@ The limits:
 - A label that looks like a quantity is taken for one. "section 3" changed to 3.2 gives "Abschnitt 3,2", unless it's stored as a name. Words, names and tags are never read as numbers.
 - Labels are never rewritten. "2.5mg" is still copied with its English point, and "1,000,000mg" with its commas, since neither figure reads in German. So give units and symbols as tokens of their own.
 
-A memory with no formats is saved just as it was before there were any, so older files open with none. One with formats can't be opened by an older version of the package.
-
 ## Ignoring case
 ```stet
 import local/transmem { Memory, Pair, number, words }
@@ -139,6 +137,28 @@ Two words *differ only in case* if they aren't the same, but are equal under Uni
 - Accents count, so "Tür" doesn't match "TUR". Nor does "ü" match a "u" with a combining mark, so give all your text one normal form.
 - No language has rules of its own. "I" matches "i" even in Turkish, and "İ" and "ı" match neither.
 
+## Saving and upgrading
+A memory can be saved as JSON, as bytes or in Stet's store, alone or inside your own types. Whatever an earlier version saved opens with the same contents, and has no formats if it's from before there were any.
+
+If you've run `stet accept`, Stet asks you after an upgrade to confirm that old data reads as it did. It does, so run this, with your own main file and name for the package. **Never declare a memory `lost`.**
+```
+stet accept src/main.stet from_deps/local_transmem/transmem.Memory:same
+```
+If you saved bytes with a version that had formats, Stet also asks for `from_deps/local_transmem/transmem.Saved:same`. Add that to the same command, which may take a few minutes.
+
+One kind of caller has to change a line first. If a type of yours holds a memory and says a bare `is Bytes`, Stet reports that "`Memory` only has lines for some arguments of `Bytes`". Name both uses, each with any options that the line had. Your saved data is unaffected.
+```diff
+ data Project { memory: Memory }
+-Project is Bytes
++Project is Bytes<bytes.Anywhere>
++Project is Bytes<bytes.InStore>
+```
+A new type only needs the line for the use that it has, and a store's `data` row needs none.
+
+To go back to an older version of the package:
+- JSON and bytes are written as they always were, but a version from before formats can't open a memory that has them.
+- A store now keeps each memory in a new form, so take a backup before you upgrade.
+
 ## What's proved
 These hold for every call that returns, at any length of sentence, whether or not it ignores case. The proofs rely on the claims of Stet's standard library and its unicode and xxh packages. The longer arguments are in proofs/.
 
@@ -155,23 +175,27 @@ These hold for every call that returns, at any length of sentence, whether or no
 
 **Replacing and marking**
 - Both the old source and the new sentence can be read back from the marks, so no difference is left out. The marks' edits add up to the least possible cost.
-- A value is replaced exactly when the six conditions under Replacing hold. The target then has the new value in its counterpart's place, either copied or written as Number formats describes.
+- A value is replaced exactly when the seven conditions under Replacing hold. The target then has the new value in its counterpart's place, either copied or written as Number formats describes.
 - A number that's carried over keeps its value, if the result reads in the target's format.
-- Any other number that's carried over keeps just its text, which may mean something else in the target's language. That only happens with no formats, or in place of a label. For example, "500mg" counts as a label, so "1,000mg" is copied into German with no call for a person.
+- Any other number that's carried over keeps just its text, which may mean something else in the target's language. That only happens with no formats, or in place of a label.
+- With formats, a number that's copied in a label's place has no figure that misleads, and nor had the label.
 - Every target token that isn't replaced is untouched and in its place. A value that's marked `:same` is never rewritten. A perfect match has the stored target and only `:same` marks.
 - If the old target has a number that isn't the counterpart of any in the old source, its numbers come back as they were, and every change to a number is left for a person.
+- If the old target has more different names than the old source, its names come back as they were, and every change to a name is left for a person.
 - A suggestion's tags, read in order, are either exactly the stored target's or exactly the sentence's.
 - A `:changed` mark has two different tokens, and gives the first reason that applies. `differences()` and `needs_human()` count just the `:changed`, `:removed` and `:added` marks.
 
 **Storing**
 - `add` keeps the pair and its context as the latest addition, and `remove` forgets the pair. Neither changes any other pair or its contexts, and `add` keeps the pair's earlier ones. `size()` starts at 0, and counts each pair that's gained or lost.
 - `entries()` has every stored pair with each of its contexts, once each, in the order that they were last added, and nothing else.
-- Saving starts from that list and any formats. A memory that's rebuilt from them has the same formats and entries, in the same order. Writing and reading the JSON or bytes is only tested.
+- Saving starts from that list and any formats. A memory that's rebuilt from them has the same formats and entries, in the same order. Writing and reading the JSON, the bytes or a store's rows is only tested.
 - `NumberFormat` accepts exactly the decimal and group marks given under Number formats, and never panics.
 - A new memory has no formats. `set_formats` sets them and changes nothing else, and `add` and `remove` leave them alone.
 
 ## What's only tested
 - That the JSON and bytes read back, including those of earlier versions, and that a saved memory then gives the same suggestions.
+- That a store has the same memory after a restart.
+- That a program which imports the package can upgrade as described, and open what it saved. The scripts in test/ and slow/ build such programs with earlier commits, so they need Python and this repository's history. Those in slow/ try five ways of saving with seven versions, so run them by hand whenever saved/ gains a file.
 - The functions that make tokens.
 - That `ignore_case` is off if you leave it out.
 - Which letters fold alike, on examples. The proofs take the folding from the unicode package.
@@ -180,7 +204,7 @@ These hold for every call that returns, at any length of sentence, whether or no
 - Which of several equally cheap ways of lining up two sentences the marks show. That never changes the target.
 - That the quick filter's bound is high enough to be useful, on a few examples. A low one would only make lookups slower.
 
-Scores, order, certainty, marks and targets are also compared with a separate, slow model, on sentences of up to about 30 tokens, with case ignored and not. So are reading and writing numbers, in four formats.
+Scores, order, certainty, marks and targets are also compared with a separate, slow model, on sentences of up to about 30 tokens, with case ignored and not. So are reading and writing numbers, and finding their figures, in four formats.
 
 ## Speed and memory
 bench/main.stet makes up sentences of 5 to 30 tokens, each with both neighbors as its context. With 100,000 pairs, a lookup took about 1 ms, and with a million about 25 ms. A `min_score` of 0 turns the filter off, and took 125 ms for 100,000. Each such pair takes about 4 KB. Ignoring case costs nothing more in the filter, and about a third more for each source that gets past it.
