@@ -4,14 +4,14 @@ import random { Rng }
 import ./numbers { Formats, NumberFormat }
 import ./tokens { Kind, Token }
 
-// Reads a shorthand in which 12 or -1 is a number, @Ann is a name, <b> is a tag, and the rest are
-// words.
+// Reads a shorthand in which @Ann is a name, <b> is a tag, any other piece with a digit is a
+// number, and the rest are words. '12 is the word 12.
 pub fn sentence(text: Str) -> List<Token> {
   text.words().map(piece => {
     if piece.strip_prefix("@") is some(name) { return Token { kind: :name, text: name } }
     if piece.starts_with("<") { return Token { kind: :tag, text: piece } }
-    unsigned = piece.strip_prefix("+") else piece.trim_prefix("-")
-    is_number = unsigned.get(0) is some('0'..='9')
+    if piece.strip_prefix("'") is some(word) { return Token { kind: :word, text: word } }
+    is_number = piece.bytes.any(byte => byte.is_digit())
     Token { kind: if is_number { :number } else { :word }, text: piece }
   })
 }
@@ -36,7 +36,7 @@ pub type Short = List<Piece> where it.size <= 5
 
 pub fn built(pieces: [Piece]) -> List<Token> { pieces.flat_map(piece => sentence(piece.shorthand)) }
 
-// The reverse of `sentence`.
+// Writes tokens as they'd be read, with an @ before each name.
 pub fn shorthand(tokens: [Token]) -> Text {
   tokens.map(token => if token.kind == :name { "@{token.text}" } else { token.text }).join(" ")
 }

@@ -348,7 +348,7 @@ test "they agree for long sentences too, at each score that decides a match" (se
 
 test "each of a thousand sources is still found after others are removed" {
   var memory = Memory.new()
-  pairs = List.filled_by(1500, n => pair("open box{n} in room {n % 7}", "Kiste{n}"))
+  pairs = List.filled_by(1500, n => pair("open 'box{n} in room {n % 7}", "'Kiste{n}"))
   for stored in pairs { memory.add(stored) }
   for n in 0..pairs.size by 3 { expect memory.remove(pairs[n]) }
   expect memory.size() == 1000
@@ -903,4 +903,89 @@ test "lookups in mixed case agree with the model, and ignoring it lowers no scor
     ignoring = memory.suggest(current, context, found.score, 99, ignore_case: true)
     expect ignoring.any(one => one.pair == found.pair and one.score >= found.score)
   }
+}
+
+test "each kind of value can be held back at once, for its own reason" {
+  miles = pair("<b> @Ann ran 5 miles </b>", "<b> @Ann lief @Anns 5 Meilen ( 8 km ) </b> <br>")
+  expect lookup(miles, "<i> @Bo ran 7 miles </i>", english_to_german) == [
+    "83 <b> @Ann lief @Anns 5 Meilen ( 8 km ) </b> <br>",
+    "<b> to <i>: tags_differ",
+    "Ann to Bo: extra_names",
+    "5 to 7: converted_numbers",
+    "</b> to </i>: tags_differ",
+  ]
+}
+
+test "a number is replaced beside an extra name, a change of case and a figure that misleads" {
+  var memory = memory_of("@Ann takes 500mg for 3 days", "@Ann nimmt @Anns 500mg 3 Tage")
+  memory.set_formats(english_to_german)
+  expect described(memory.ignoring_case("@Bo TAKES 1,000mg for 5 days")) == [
+    "87 @Ann nimmt @Anns 500mg 5 Tage",
+    "Ann to Bo: extra_names",
+    "takes to TAKES: letter_case",
+    "500mg to 1,000mg: number_format",
+    "3 to 5: replaced",
+  ]
+}
+
+test "which figures mislead depends on the direction of the translation" {
+  dose = pair("täglich 500mg nehmen", "take 500mg daily")
+  to_english = Formats { source: german, target: samples.english }
+  expect lookup(dose, "täglich 1.000mg nehmen", to_english)
+    == ["91 take 500mg daily", "500mg to 1.000mg: number_format"]
+  expect lookup(dose, "täglich 2,5mg nehmen", to_english)
+    == ["91 take 2,5mg daily", "500mg to 2,5mg: replaced", "needs nobody"]
+}
+
+test "a conversion that changed nothing is taken for a copy, unless it's stored as a word" {
+  expect lookup(pair("opens at 12 pm", "öffnet um 12 Uhr"), "opens at 3 pm", english_to_german)
+    == ["93 öffnet um 3 Uhr", "12 to 3: replaced", "needs nobody"]
+  expect lookup(pair("opens at 12 pm", "öffnet um '12 Uhr"), "opens at 3 pm", english_to_german)
+    == ["93 öffnet um 12 Uhr", "12 to 3: missing_from_target"]
+}
+
+test "storing a converted number as a word only helps if the others are words too" {
+  expect lookup(pair("run 5 miles", "5 Meilen ( '8 km ) laufen"), "run 7 miles", english_to_german)
+    == ["91 7 Meilen ( 8 km ) laufen", "5 to 7: replaced", "needs nobody"]
+  expect lookup(pair("run 5 miles", "'5 Meilen ( '8 km ) laufen"), "run 7 miles", english_to_german)
+    == ["91 5 Meilen ( 8 km ) laufen", "5 to 7: missing_from_target"]
+}
+
+test "a new name or date is copied untranslated" {
+  flight = pair("fly to @Paris on 01/01/2027", "am 01/01/2027 nach @Paris fliegen")
+  expect lookup(flight, "fly to @Munich on 03/04/2027", english_to_german) == [
+    "90 am 03/04/2027 nach @Munich fliegen",
+    "Paris to Munich: replaced",
+    "01/01/2027 to 03/04/2027: replaced",
+    "needs nobody",
+  ]
+}
+
+test "a mistranslation outranks a correction with no context, until it's removed" {
+  menu = between("new", "save")
+  var memory = Memory.new()
+  memory.add(pair("open", "offen"), menu)
+  memory.add(pair("open", "öffnen"))
+  found = memory.suggest(sentence("open"), menu)
+  expect listed(found) == ["100 offen", "100 öffnen"]
+  expect found.map(one => one.matching_sides) == [2, 0]
+  expect memory.remove(pair("open", "offen"))
+  expect listed(memory.suggest(sentence("open"), menu)) == ["100 öffnen"]
+}
+
+// The JSON of a memory that has "open" as each of these words.
+fn json_of_open(targets: [Text]) -> Text {
+  entries = targets.map(target => {
+    `{"pair":{"source":[{"kind":"word","text":"open"}],"target":[{"kind":"word","text":"`
+      + target
+      + `"}]},"context":{}}`
+  })
+
+  "[{entries.join(",")}]"
+}
+
+test "an entry that a saved list repeats is kept once, in its last place" {
+  memory = json.decode<Memory>(json_of_open(["offen", "öffnen", "offen"]))
+  expect listed(memory.suggest(sentence("open"))) == ["100 offen", "100 öffnen"]
+  expect json.encode(memory) == json_of_open(["öffnen", "offen"])
 }
