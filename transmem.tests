@@ -526,7 +526,7 @@ test "with formats, the JSON is an object that has them and the entries" {
   expect json.decode<Memory>(json_with_formats).formats == english_to_german
 }
 
-// The package at 94ef590 wrote this.
+// The version that test/callers/versions.py calls ignoring_case wrote this.
 const hex_with_formats = "820bc1abed82173228ba8235414492182c182e8235414492182e182ca102f526fb9c8217"
   + "3228baa102503bd8f3c0df3043416e6e6082a7667bc7e060"
 

@@ -12,6 +12,10 @@ from pathlib import Path
 HERE = Path(__file__).resolve().parent
 PACKAGE = HERE.parent.parent
 
+# Each is a file WAY.stet.txt, which says how it saves.
+WAYS = sorted({path.name.removesuffix(".stet.txt") for path in HERE.glob("*.stet.txt")} - {"main"})
+
+# The confirmations that README.md gives.
 MEMORY_SAME = "from_deps/local_transmem/transmem.Memory:same"
 SAVED_SAME = "from_deps/local_transmem/transmem.Saved:same"
 
@@ -47,17 +51,24 @@ def expect(found, wanted):
     assert found == wanted, f"found {found}, and not {wanted}"
 
 
+def skip_script(reason):
+    print(f"skipped: {reason}")
+    if "SKIP_FILE" in os.environ:
+        Path(os.environ["SKIP_FILE"]).write_text(reason)
+    sys.exit(0)
+
+
 class Caller:
-    """A program that saves memories as WAY.stet.txt does, and was released with that commit."""
+    """A program that saves memories as WAY.stet.txt does, and was released with that version."""
 
-    def __init__(self, way, commit):
-        if subprocess.run(["git", "cat-file", "-e", commit], cwd=PACKAGE).returncode != 0:
-            Path(os.environ["SKIP_FILE"]).write_text(f"this checkout's history lacks {commit}")
-            sys.exit(0)
+    def __init__(self, way, version):
+        if subprocess.run(["git", "cat-file", "-e", version.commit], cwd=PACKAGE).returncode != 0:
+            skip_script(f"this checkout's history lacks {version.name} ({version.commit})")
 
+        self.version = version
         self.temporary = tempfile.TemporaryDirectory()
         top = Path(self.temporary.name)
-        run(PACKAGE, "git", "archive", "-o", top / "old.tar", commit)
+        run(PACKAGE, "git", "archive", "-o", top / "old.tar", version.commit)
         shutil.unpack_archive(top / "old.tar", top / "old")
 
         self.folder = top / "caller"
@@ -65,30 +76,41 @@ class Caller:
         shutil.copy(PACKAGE / "package.stet", self.folder)
         shutil.copy(HERE / "main.stet.txt", self.folder / "src/main.stet")
         shutil.copy(HERE / f"{way}.stet.txt", self.folder / "src/way.stet")
-        self.release(top / "old")
+        if version.needs_named_use:
+            self.name_the_uses()
+
+        self.install(top / "old")
+        self.release([])
+
+    def name_the_uses(self):
+        """Makes the one change to a caller's code that README.md asks for, if it has such a line."""
+        way = self.folder / "src/way.stet"
+        lines = r"\1<bytes.Anywhere> \2\n\1<bytes.InStore> \2"
+        way.write_text(re.sub(r"(Project is Bytes) (.*)", lines, way.read_text()))
 
     def install(self, package):
         run(self.folder, "stet", "add", package, "local/transmem")
 
-        # This is the one change to a caller's code that README.md asks for.
-        if "Bytes<bytes.InStore>" in (package / "transmem.stet").read_text():
-            way = self.folder / "src/way.stet"
-            lines = r"\1<bytes.Anywhere> \2\n\1<bytes.InStore> \2"
-            way.write_text(re.sub(r"(Project is Bytes) (.*)", lines, way.read_text()))
+    def install_this_checkout(self):
+        if not self.version.needs_named_use:
+            self.name_the_uses()
+        self.install(PACKAGE)
 
-    def release(self, package, *confirmations):
-        self.install(package)
+    def release(self, confirmations):
         run(self.folder, "stet", "accept", "src/main.stet", *confirmations)
         run(self.folder, "stet", "build", "src/main.stet", "--dev", "-o", "main")
 
     def upgrade(self, *confirmations):
-        self.release(PACKAGE, *confirmations)
+        self.install_this_checkout()
+        self.release(confirmations)
 
     def upgrade_as_asked(self):
-        """Confirms whatever Stet asks to have vouched for, and gives nothing up."""
-        self.install(PACKAGE)
+        """Confirms what Stet asks to have vouched for, and returns that. It gives nothing up."""
+        self.install_this_checkout()
         check = subprocess.run(["stet", "check"], cwd=self.folder, capture_output=True, text=True)
-        self.upgrade(*set(re.findall(r"(\S+:same)`", check.stdout + check.stderr)))
+        asked = set(re.findall(r"(\S+:same)`", check.stdout + check.stderr))
+        self.release(asked)
+        return asked
 
     def save(self, memories):
         run(self.folder, "./main", json.dumps(memories))

@@ -7,9 +7,10 @@ from pathlib import Path
 sys.path.insert(0, str(Path(__file__).resolve().parent.parent / "test"))
 
 from callers import DOSE, MEMORY_SAME, SAVED_SAME, Caller, expect, with_formats
+from callers.versions import IGNORING_CASE
 
 for way, confirmations in [("bytes", [MEMORY_SAME, SAVED_SAME]), ("checked_json", [MEMORY_SAME])]:
-    program = Caller(way, "94ef590")
+    program = Caller(way, IGNORING_CASE)
     program.save([with_formats(DOSE), DOSE])
     program.upgrade(*confirmations)
     expect(program.open(), [with_formats(DOSE), DOSE])

@@ -2,8 +2,9 @@
 """A server from before there were formats opens its store, and keeps new memories there."""
 
 from callers import BUTTON, DOSE, MEMORY_SAME, Caller, expect, with_formats
+from callers.versions import BEFORE_FORMATS
 
-server = Caller("store", "979f19b")
+server = Caller("store", BEFORE_FORMATS)
 server.save([BUTTON])
 server.upgrade(MEMORY_SAME)
 expect(server.open(), [BUTTON])
