@@ -1,0 +1,141 @@
+// What `suggest` promises of each suggestion, and how two lookups compare. None of this ever runs.
+
+part of transmem
+
+spec fn is_faithful(
+  found: Suggestion,
+  sentence: [Token],
+  formats: Formats?,
+  ignore_case: Bool,
+) -> Bool {
+  (found.score == 100) == (found.pair.source == sentence)
+    and found.score
+      == ranking.stated_score(found.pair.source, sentence, found.matching_sides, ignore_case)
+    and repair.covers(found.marks, found.pair.source, sentence)
+    and (every mark in found.marks {
+      repair.is_safe(mark, found.pair.source, found.pair.target, formats)
+    })
+    and repair.follow_the_rules(
+      found.marks, found.pair.source, found.pair.target, sentence, formats, ignore_case,
+    )
+    and repair.is_repair(found.target, found.pair.target, found.marks, formats)
+    and repair.has_new_values(found.target, found.pair.target, found.marks, formats)
+}
+
+spec fn is_as_stored(found: Suggestion) -> Bool {
+  found.target == found.pair.target and every mark in found.marks { mark is :same(_) }
+}
+
+spec fn marks_case_only_in_words(found: Suggestion, ignore_case: Bool) -> Bool {
+  every mark in found.marks {
+    if mark is :changed(earlier, current, :letter_case) {
+      ignore_case and earlier.kind == :word and current.kind == :word
+    }
+  }
+}
+
+// If the old target has a number that's nobody's counterpart, its numbers come back as they were,
+// and no change to a number is passed off as done.
+spec fn keeps_converted_numbers(found: Suggestion, formats: Formats?) -> Bool {
+  old_numbers = repair.of_kind(found.pair.target, :number)
+  are_all_found = every token in old_numbers {
+    any value in found.pair.source { is_counterpart(token, value, formats) }
+  }
+
+  if are_all_found { return true }
+  repair.of_kind(found.target, :number) == old_numbers and every mark in found.marks {
+    if mark is :replaced(earlier, current, _) {
+      earlier.kind != :number and current.kind != :number
+    }
+  }
+}
+
+// If the old target has more different names than its source, its names come back as they were,
+// and no change to a name is passed off as done.
+spec fn keeps_extra_names(found: Suggestion) -> Bool {
+  if different_names(found.pair.target) <= different_names(found.pair.source) { return true }
+  repair.of_kind(found.target, :name) == repair.of_kind(found.pair.target, :name)
+    and every mark in found.marks {
+      if mark is :replaced(earlier, current, _) { earlier.kind != :name and current.kind != :name }
+    }
+}
+
+spec fn keeps_values(found: Suggestion, formats: Formats?) -> Bool {
+  every mark in found.marks {
+    if mark is :replaced(earlier, current, at) {
+      is_label =
+        found.pair.target.get(at) == earlier and numbers.stated_in_target(earlier, formats) is none
+      found.target.get(at) is some(written)
+        and numbers.keeps_value(written, current, is_label, formats)
+    }
+  }
+}
+
+spec fn copies_nothing_misleading(found: Suggestion, formats: Formats?) -> Bool {
+  every at, written in found.target {
+    found.pair.target.get(at) is some(stored)
+      and if written != stored and numbers.stated_in_target(stored, formats) is none {
+        not numbers.stated_misleading(written, formats)
+      }
+  }
+}
+
+// The tags, read in order, are either exactly the stored target's or exactly the sentence's.
+spec fn has_whole_markup(found: Suggestion, sentence: [Token]) -> Bool {
+  tags = repair.of_kind(found.target, :tag)
+  tags == repair.of_kind(found.pair.target, :tag) or tags == repair.of_kind(sentence, :tag)
+}
+
+spec fn may_precede(first: Suggestion, second: Suggestion) -> Bool {
+  first.score >= second.score
+    and (second.score < 100 or first.matching_sides >= second.matching_sides)
+}
+
+// Two memories that differ only in their formats, as before and after `set_formats`, suggest the
+// same pairs in the same order, with the same scores.
+pub proof fn formats_never_change_the_ranking(
+  a: Memory,
+  b: Memory,
+  sentence: [Token],
+  context: Context,
+  min_score: Score,
+  limit: Size,
+) {
+  require identical(a.pairs, b.pairs)
+  claim ranking_of(a.suggest(sentence, context, min_score, limit))
+    == ranking_of(b.suggest(sentence, context, min_score, limit))
+  claim ranking_of(a.suggest(sentence, context, min_score, limit, ignore_case: true))
+    == ranking_of(b.suggest(sentence, context, min_score, limit, ignore_case: true))
+}
+
+spec fn ranking_of(suggestions: [Suggestion]) -> [(Pair, Int)] {
+  suggestions.map(found => (found.pair, found.score))
+}
+
+// A pair that's suggested when case counts scores at least as much when it's ignored. It's only
+// lost if the list fills up with others that do.
+pub proof fn ignoring_case_never_lowers_a_score(
+  memory: Memory,
+  sentence: [Token],
+  context: Context,
+  min_score: Score,
+  limit: Size,
+) {
+  spec counting = memory.suggest(sentence, context, min_score, limit)
+  spec ignoring = memory.suggest(sentence, context, min_score, limit, ignore_case: true)
+
+  claim every before in counting {
+    every after in ignoring {
+      if after.pair == before.pair { after.score >= before.score }
+    }
+  } by {
+    ranking.ignoring_case_never_scores_less(before.pair.source, sentence, before.matching_sides)
+  }
+
+  claim every before in counting {
+    (any after in ignoring { after.pair == before.pair })
+      or (ignoring.size == limit and every after in ignoring { after.score >= before.score })
+  } by {
+    ranking.ignoring_case_never_scores_less(before.pair.source, sentence, before.matching_sides)
+  }
+}

@@ -1,0 +1,166 @@
+// The two steps of a lookup: ranking the stored pairs, and making a suggestion of each of the best.
+
+part of transmem
+
+// A stored pair that's close enough to be suggested.
+type Candidate { position: Size, fit: Fit, added_at: Int } where added_at >= 0
+
+// It's given just the memory's pairs, so that the formats can't change its result.
+fn ranked_candidates(
+  pairs: Map<Pair, Details>,
+  sentence: [Token],
+  context: Context,
+  min_score: Score,
+  ignore_case: Bool,
+) -> List<Candidate> {
+  proved require every pair, details in pairs { details.source_sketch.sentence == pair.source }
+  proved require every _, details in pairs {
+    every _, added_at in details.added_at { added_at >= 0 }
+  }
+
+  claim every candidate in result {
+    is_measured(pairs, candidate, sentence, context, ignore_case)
+  }
+
+  claim every candidate in result { candidate.fit.score >= min_score }
+  claim result.all_distinct(candidate => candidate.position)
+  claim every j in 0..result.size {
+    every i in 0..j {
+      (result[i].fit.sort_key(), -result[i].added_at)
+        <= (result[j].fit.sort_key(), -result[j].added_at)
+    }
+  }
+
+  claim every position in 0..pairs.size {
+    if score_at(pairs, position, sentence, context, ignore_case) >= min_score {
+      any candidate in result { candidate.position == position }
+    }
+  }
+
+  query = Query(sentence, ignore_case)
+  sentence_sketch = Sketch(sentence)
+  var candidates = List<Candidate>()
+  for position in 0..pairs.size {
+    invariant every candidate in candidates { candidate.position < position }
+    invariant every passed in 0..position {
+      if score_at(pairs, passed, sentence, context, ignore_case) >= min_score {
+        any candidate in candidates { candidate.position == passed }
+      }
+    }
+
+    details = pairs.value_at(position)
+    if ranking.best_possible_score(details.source_sketch, sentence_sketch) < min_score { continue }
+    (sides, added_at) = details.closest_to(context)
+    fit = ranking.fit(pairs.key_at(position).source, query, sides)
+    if fit.score >= min_score { candidates.push(Candidate { position, fit, added_at }) }
+  }
+
+  candidates.sort_by(candidate => (candidate.fit.sort_key(), -candidate.added_at))
+  candidates
+}
+
+fn suggestion(
+  pair: Pair,
+  fit: Fit,
+  sentence: [Token],
+  formats: Formats?,
+  ignore_case: Bool,
+) -> Suggestion {
+  proved require fit.score
+    == ranking.stated_score(pair.source, sentence, fit.matching_sides, ignore_case)
+  claim is_faithful(result, sentence, formats, ignore_case)
+  claim if result.score == 100 { is_as_stored(result) }
+  claim marks_case_only_in_words(result, ignore_case)
+  claim keeps_converted_numbers(result, formats)
+  claim keeps_values(result, formats)
+  claim copies_nothing_misleading(result, formats)
+  claim keeps_extra_names(result)
+  claim has_whole_markup(result, sentence)
+  claim repair.keeps_unchanged(result.target, pair.target, result.marks, formats)
+  claim result.pair == pair
+  claim result.score == fit.score and result.matching_sides == fit.matching_sides
+
+  marks = repair.marks_for(pair.source, pair.target, sentence, formats, ignore_case)
+  target = repair.repaired(pair.target, marks, formats)
+  proof repair.replacements_never_collide(marks, pair.source, pair.target, sentence, formats)
+  proof repair.identical_sentences_have_no_differences(
+    marks, pair.source, pair.target, sentence, formats, ignore_case,
+  )
+  proof repair.unreplaced_kind_is_kept(:number, target, marks, pair.source, pair.target, formats)
+  proof repair.unreplaced_kind_is_kept(:tag, target, marks, pair.source, pair.target, formats)
+  proof repair.unreplaced_kind_is_kept(:name, target, marks, pair.source, pair.target, formats)
+  proof repair.replaced_tags_match_the_sentence(
+    target, marks, pair.source, pair.target, sentence, formats, ignore_case,
+  )
+  proof repair.replaced_values_are_kept(target, marks, pair.source, pair.target, formats)
+  proof repair.unchanged_values_are_kept(target, marks, pair.source, pair.target, sentence, formats)
+  Suggestion { pair, score: fit.score, matching_sides: fit.matching_sides, target, marks }
+}
+
+// What a stored pair is ranked by.
+spec data Rank { score: Int, cost: Int, sides: Int, added_at: Int }
+
+spec fn Details.rank(
+  self,
+  source: [Token],
+  sentence: [Token],
+  context: Context,
+  ignore_case: Bool,
+) -> Rank {
+  Rank {
+    score: ranking.stated_score(source, sentence, @most_sides(context), ignore_case),
+    cost: letter_case.stated_cost(source, sentence, ignore_case),
+    sides: @most_sides(context),
+    added_at: @latest_closest(context),
+  }
+}
+
+spec fn Rank.is_as_high_as(self, other: Rank) -> Bool {
+  if @score != other.score { return @score > other.score }
+  if @cost != other.cost { return @cost < other.cost }
+  if @sides != other.sides { return @sides > other.sides }
+  @added_at >= other.added_at
+}
+
+spec fn Memory.ranks_as_high(
+  self,
+  a: Pair,
+  b: Pair,
+  sentence: [Token],
+  context: Context,
+  ignore_case: Bool,
+) -> Bool {
+  @pairs.get(a) is some(of_a)
+    and @pairs.get(b) is some(of_b)
+    and of_a.rank(a.source, sentence, context, ignore_case)
+      .is_as_high_as(of_b.rank(b.source, sentence, context, ignore_case))
+}
+
+spec fn score_at(
+  pairs: Map<Pair, Details>,
+  position: Int,
+  sentence: [Token],
+  context: Context,
+  ignore_case: Bool,
+) -> Int {
+  require 0 <= position < pairs.size
+
+  pairs.value_at(position).rank(pairs.key_at(position).source, sentence, context, ignore_case).score
+}
+
+spec fn is_measured(
+  pairs: Map<Pair, Details>,
+  candidate: Candidate,
+  sentence: [Token],
+  context: Context,
+  ignore_case: Bool,
+) -> Bool {
+  if candidate.position >= pairs.size { return false }
+  source = pairs.key_at(candidate.position).source
+  details = pairs.value_at(candidate.position)
+  candidate.fit.matching_sides == details.most_sides(context)
+    and candidate.added_at == details.latest_closest(context)
+    and candidate.fit.edit_cost == letter_case.stated_cost(source, sentence, ignore_case)
+    and candidate.fit.score
+      == ranking.stated_score(source, sentence, candidate.fit.matching_sides, ignore_case)
+}
