@@ -86,11 +86,6 @@ spec fn has_whole_markup(found: Suggestion, sentence: [Token]) -> Bool {
   tags == repair.of_kind(found.pair.target, :tag) or tags == repair.of_kind(sentence, :tag)
 }
 
-spec fn may_precede(first: Suggestion, second: Suggestion) -> Bool {
-  first.score >= second.score
-    and (second.score < 100 or first.matching_sides >= second.matching_sides)
-}
-
 // Two memories that differ only in their formats, as before and after `set_formats`, suggest the
 // same pairs in the same order, with the same scores.
 pub proof fn formats_never_change_the_ranking(

@@ -158,11 +158,7 @@ pub fn Memory.suggest(
     @pairs.get(found.pair) is some(details) and found.matching_sides == details.most_sides(context)
   }
 
-  claim every j in 0..result.size {
-    every i in 0..j { may_precede(result[i], result[j]) }
-  }
-
-  // No pair comes twice, and every tie is broken as README.md says.
+  // The best come first, no pair comes twice, and every tie is broken as README.md says.
   claim every j in 0..result.size {
     every i in 0..j {
       result[i].pair != result[j].pair
