@@ -3,8 +3,9 @@
 import ./numbers { Formats, Reading, in_source, in_target, stated_in_source, stated_in_target }
 import ./tokens { Token }
 
-// A stored pair. Each change searches both of its sides, so their numbers are read in advance.
-pub type Stored {
+// A pair whose target is being repaired, with its memory's formats. Each change searches both of
+// its sides, so their numbers are read in advance.
+pub type OldPair {
   pub readonly source: [Token],
   pub readonly target: [Token],
   pub readonly formats: Formats?,
@@ -16,11 +17,11 @@ pub type Stored {
       and @target_readings == @target.map(token => stated_in_target(token, @formats))
   }
 
-pub fn Stored.new(source: [Token], target: [Token], formats: Formats?) -> Stored {
+pub fn OldPair.new(source: [Token], target: [Token], formats: Formats?) -> OldPair {
   claim result.source == source and result.target == target and result.formats == formats
 
-  if formats is none { return Stored { source, target, formats } }
-  Stored {
+  if formats is none { return OldPair { source, target, formats } }
+  OldPair {
     source,
     target,
     formats,
@@ -29,7 +30,7 @@ pub fn Stored.new(source: [Token], target: [Token], formats: Formats?) -> Stored
   }
 }
 
-pub fn Stored.count_in_source(self, value: Token) -> Int {
+pub fn OldPair.count_in_source(self, value: Token) -> Int {
   claim result == times_in(@source, value, @formats)
 
   reading = in_source(value, @formats)
@@ -37,7 +38,7 @@ pub fn Stored.count_in_source(self, value: Token) -> Int {
   @source_readings.count(other => other == reading)
 }
 
-pub fn Stored.count_counterparts(self, value: Token) -> Int {
+pub fn OldPair.count_counterparts(self, value: Token) -> Int {
   claim result == counterparts_in(@target, value, @formats)
 
   reading = in_source(value, @formats)
@@ -46,7 +47,7 @@ pub fn Stored.count_counterparts(self, value: Token) -> Int {
   alike + @target.count(token => token == value)
 }
 
-pub fn Stored.find_counterpart(self, value: Token) -> Size? {
+pub fn OldPair.find_counterpart(self, value: Token) -> Size? {
   claim (result is none) == (counterparts_in(@target, value, @formats) == 0)
   claim if result is some(at) {
     at < @target.size and is_counterpart(@target[at], value, @formats)
@@ -60,8 +61,8 @@ pub fn Stored.find_counterpart(self, value: Token) -> Size? {
 // A number that only the target has was probably worked out from one of the source's, as for a
 // floor or a unit. It would go stale if that one changed, and any that do match may do so by
 // chance.
-pub fn Stored.has_converted_numbers(self) -> Bool {
-  claim result == has_new_number(@source, @target, @formats)
+pub fn OldPair.has_converted_numbers(self) -> Bool {
+  claim result == stated_converted_numbers(@source, @target, @formats)
 
   written = Set.of(@source.filter(token => token.kind == :number))
   readings = Set.of(@source_readings)
@@ -74,7 +75,7 @@ pub fn Stored.has_converted_numbers(self) -> Bool {
 
 // An extra name is probably another spelling of one of the source's, such as its possessive. It
 // would be left behind if that one changed.
-pub fn Stored.has_extra_names(self) -> Bool {
+pub fn OldPair.has_extra_names(self) -> Bool {
   claim result == (different_names(@target) > different_names(@source))
 
   count_names(@target) > count_names(@source)
@@ -117,7 +118,7 @@ pub spec fn counterparts_in(target: [Token], value: Token, formats: Formats?) ->
 }
 
 // Some number of the target is nobody's counterpart.
-pub spec fn has_new_number(source: [Token], target: [Token], formats: Formats?) -> Bool {
+pub spec fn stated_converted_numbers(source: [Token], target: [Token], formats: Formats?) -> Bool {
   any token in target {
     token.kind == :number and not any value in source { is_counterpart(token, value, formats) }
   }

@@ -1,11 +1,13 @@
 import ./samples { english_to_german, sentence }
 
-fn stored(source: [Token], target: [Token]) -> Stored { Stored(source, target, english_to_german) }
+fn old_pair(source: [Token], target: [Token]) -> OldPair {
+  OldPair(source, target, english_to_german)
+}
 
 // How many counterparts an English value has in a German target.
 fn counterparts(value: Str, target: Str) -> Int {
   (source, tokens) = (sentence(value), sentence(target))
-  stored(source, tokens).count_counterparts(source[0])
+  old_pair(source, tokens).count_counterparts(source[0])
 }
 
 test counterparts {
@@ -26,17 +28,17 @@ test counterparts {
 
 test "a counterpart is found by what it reads as, and by its text if there are no formats" {
   (source, target) = (sentence("1,500 1.500"), sentence("1.500 1,500"))
-  expect stored(source, target).find_counterpart(source[0]) == 0
-  expect Stored(source, target, none).find_counterpart(source[0]) == 1
+  expect old_pair(source, target).find_counterpart(source[0]) == 0
+  expect OldPair(source, target, none).find_counterpart(source[0]) == 1
 }
 
 test "a source repeats a number if another has the same text or reads alike" {
   source = sentence("1,000 1000 1.000 01000 4.1.2 4.1.2 @1000")
-  expect source.map(value => stored(source, []).count_in_source(value)) == [2, 2, 1, 1, 2, 2, 1]
+  expect source.map(value => old_pair(source, []).count_in_source(value)) == [2, 2, 1, 1, 2, 2, 1]
 }
 
 fn is_converted(source: Str, target: Str) -> Bool {
-  stored(sentence(source), sentence(target)).has_converted_numbers()
+  old_pair(sentence(source), sentence(target)).has_converted_numbers()
 }
 
 test is_converted {

@@ -97,7 +97,7 @@ test "the consensus is what trying every script finds" (earlier: Short, current:
   expect consensus(a, b, ignore_case).pairings == certain_pairings(a, b, ignore_case)
 }
 
-// Splits a number at its marks, and looks at each piece.
+// Splits a number at its separators, and looks at each piece.
 pub fn reading(token: Token, format: NumberFormat) -> Reading? {
   if token.kind != :number { return none }
   var sign: Char? = none
@@ -137,18 +137,18 @@ fn is_repeated(value: Token, source: [Token], formats: Formats?) -> Bool {
   })
 }
 
-// Splits a text at all but its digits and marks, and trims the marks off each piece.
+// Splits a text at all but its digits and separators, and trims the separators off each piece.
 fn figures(text: Str, formats: Formats) -> List<Text> {
-  marks = [
+  separators = [
     formats.source.decimal,
     formats.source.group,
     formats.target.decimal,
     formats.target.group,
   ]
-  runs = text.char_list().split_where(c => not c.is_digit() and not marks.has(c))
+  runs = text.char_list().split_where(c => not c.is_digit() and not separators.has(c))
   runs.filter_map(run => {
-    first = try run.find_where(c => not marks.has(c))
-    last = try run.find_last_where(c => not marks.has(c))
+    first = try run.find_where(c => not separators.has(c))
+    last = try run.find_last_where(c => not separators.has(c))
     Text.from_chars(run[first..last + 1])
   })
 }

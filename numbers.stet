@@ -1,4 +1,7 @@
 // How a language writes its numbers, and what a number says in it.
+//
+// The decimal and group characters are called separators, since a `Mark` is what became of a token.
+// The errors that callers see call them marks, and are left so for those who match on them.
 
 part proofs/numbers
 
@@ -24,24 +27,25 @@ pub table FormatError | description: Str {
 
 pub fn NumberFormat.new(decimal: Str, group: Str) -> NumberFormat fails FormatError {
   claim never panics
-  claim succeeds == (is_mark(decimal) and is_mark(group) and chars_of(decimal) != chars_of(group))
+  claim succeeds
+    == (is_separator(decimal) and is_separator(group) and chars_of(decimal) != chars_of(group))
   claim if succeeds {
     chars_of(decimal) == [result.decimal] and chars_of(group) == [result.group]
   }
 
-  (decimal_mark, group_mark) = (mark_of(decimal), mark_of(group))
-  if decimal_mark == group_mark { fail :same_marks }
-  NumberFormat { decimal: decimal_mark, group: group_mark }
+  (decimal_separator, group_separator) = (separator_of(decimal), separator_of(group))
+  if decimal_separator == group_separator { fail :same_marks }
+  NumberFormat { decimal: decimal_separator, group: group_separator }
 }
 
-fn mark_of(text: Str) -> Char {
-  [mark] = text.char_list() else fail FormatError.not_one_code_point
-  if mark.is_digit() or mark is '+' | '-' { fail FormatError.digit_or_sign }
-  mark
+fn separator_of(text: Str) -> Char {
+  [separator] = text.char_list() else fail FormatError.not_one_code_point
+  if separator.is_digit() or separator is '+' | '-' { fail FormatError.digit_or_sign }
+  separator
 }
 
-// What a number says: its written sign, and its digits before and after the decimal mark. Numbers
-// read alike if these are equal. The digits are kept as they are, since zeros count.
+// What a number says: its written sign, and its digits before and after the decimal separator.
+// Numbers read alike if these are equal. The digits are kept as they are, since zeros count.
 pub data Reading { sign: Char?, whole: List<Char>, fraction: List<Char> }
 
 // Returns none unless the token is a number, and all of its text is in this format.
@@ -84,14 +88,14 @@ fn are_digits(chars: [Char]) -> Bool {
   not chars.is_empty() and chars.all(c => c.is_digit())
 }
 
-fn is_grouped(whole: [Char], mark: Char) -> Bool {
-  claim result == stated_groups(whole, mark)
+fn is_grouped(whole: [Char], separator: Char) -> Bool {
+  claim result == stated_groups(whole, separator)
 
   var end = whole.size
   while end > 3 {
-    invariant stated_groups(whole[..end], mark) == stated_groups(whole, mark)
+    invariant stated_groups(whole[..end], separator) == stated_groups(whole, separator)
 
-    if whole[end - 4] != mark or not are_digits(whole[end - 3..end]) { return false }
+    if whole[end - 4] != separator or not are_digits(whole[end - 3..end]) { return false }
     end -= 4
   }
 
@@ -148,7 +152,7 @@ fn Formats.has_misleading_figure(self, chars: [Char]) -> Bool {
   false
 }
 
-// Follows the digits and marks from a digit, and returns the position after the last digit.
+// Follows the digits and separators from a digit, and returns the position after the last digit.
 fn Formats.end_of_figure(self, chars: [Char], start: Size) -> Size {
   proved require start < chars.size and chars[start].is_digit()
   claim start < result <= chars.size and chars[result - 1].is_digit()
@@ -159,7 +163,7 @@ fn Formats.end_of_figure(self, chars: [Char], start: Size) -> Size {
   for at in start + 1..chars.size {
     if chars[at].is_digit() {
       end = at + 1
-    } else if not @source.has_mark(chars[at]) and not @target.has_mark(chars[at]) {
+    } else if not @source.has_separator(chars[at]) and not @target.has_separator(chars[at]) {
       break
     }
   }
@@ -167,7 +171,7 @@ fn Formats.end_of_figure(self, chars: [Char], start: Size) -> Size {
   end
 }
 
-fn NumberFormat.has_mark(self, c: Char) -> Bool { c == @decimal or c == @group }
+fn NumberFormat.has_separator(self, c: Char) -> Bool { c == @decimal or c == @group }
 
 // Returns a new value as it's written in this counterpart's place.
 pub fn carried(current: Token, counterpart: Token, formats: Formats?) -> Token {
@@ -193,8 +197,8 @@ fn Formats.for_target(self, c: Char) -> Char {
 
 spec fn chars_of(text: Str) -> [Char] { text.chars.remaining() }
 
-spec fn is_mark(text: Str) -> Bool {
-  chars_of(text) is [mark] and mark is not '0'..='9' | '+' | '-'
+spec fn is_separator(text: Str) -> Bool {
+  chars_of(text) is [separator] and separator is not '0'..='9' | '+' | '-'
 }
 
 pub spec fn stated_in_source(token: Token, formats: Formats?) -> Reading? {
@@ -222,8 +226,8 @@ pub spec fn fits(current: Token, counterpart: Token, formats: Formats?) -> Bool 
   stated_in_target(current, formats) is none or read_alike(current, current, formats)
 }
 
-// In place of a number that reads, each of the source's marks becomes the target's, and nothing
-// else changes. Any other value is copied.
+// In place of a number that reads, each of the source's separators becomes the target's, and
+// nothing else changes. Any other value is copied.
 pub spec fn is_carried(
   written: Token,
   current: Token,
@@ -269,8 +273,8 @@ spec fn Formats.is_misread(self, figure: [Char]) -> Bool {
   @target.stated_signed(figure) is some(reading) and @source.stated_signed(figure) != reading
 }
 
-// A figure is a run of digits and marks that has a digit at each end, and that no longer run joins
-// to another digit.
+// A figure is a run of digits and separators that has a digit at each end, and that no longer run
+// joins to another digit.
 spec fn Formats.is_figure(self, chars: [Char], start: Int, end: Int) -> Bool {
   0 <= start < end <= chars.size
     and chars[start].is_digit()
@@ -305,7 +309,7 @@ spec fn Formats.is_rewriting(self, before: [Char], after: [Char]) -> Bool {
   }
 }
 
-// A number is an optional sign, a whole part, and optionally the decimal mark with digits.
+// A number is an optional sign, a whole part, and optionally the decimal separator with digits.
 spec fn NumberFormat.stated_reading(self, token: Token) -> Reading? {
   if token.kind == :number { @stated_signed(chars_of(token.text)) } else { none }
 }
@@ -332,9 +336,12 @@ spec fn stated_digits(chars: [Char]) -> Bool {
   chars.size >= 1 and every c in chars { c is '0'..='9' }
 }
 
-// One to three digits, not starting with 0, and then groups of exactly three, each after the mark.
-spec fn stated_groups(chars: [Char], mark: Char) -> Bool {
+// One to three digits, not starting with 0, and then groups of exactly three, each after the
+// separator.
+spec fn stated_groups(chars: [Char], separator: Char) -> Bool {
   if chars.size <= 3 { return stated_digits(chars) and chars[0] != '0' }
   at = chars.size - 4
-  stated_groups(chars[..at], mark) and chars[at] == mark and stated_digits(chars[at + 1..])
+  stated_groups(chars[..at], separator)
+    and chars[at] == separator
+    and stated_digits(chars[at + 1..])
 }

@@ -4,7 +4,7 @@ import ./samples { english, english_to_german, french, german, random_format, ra
 
 fn number(text: Str) -> Token { Token { kind: :number, text } }
 
-test "a format is refused if its marks are the same, or either isn't a mark" {
+test "a format is refused if its separators are the same, or either isn't a separator" {
   expect NumberFormat(",", ",") fails :same_marks
   for wrong_size in ["", "..", "e\u{301}"] {
     expect NumberFormat(wrong_size, ",") fails :not_one_code_point
@@ -17,13 +17,13 @@ test "a format is refused if its marks are the same, or either isn't a mark" {
   }
 }
 
-test "any other code point is a mark" {
-  mark: Char = each(' ', 'x', '\u{0}', '\u{665}', '\u{202f}', '\u{2212}', '\u{1f600}')
-  expect NumberFormat("{mark}", ",").decimal == mark
-  expect NumberFormat(",", "{mark}").group == mark
+test "any other code point is a separator" {
+  separator: Char = each(' ', 'x', '\u{0}', '\u{665}', '\u{202f}', '\u{2212}', '\u{1f600}')
+  expect NumberFormat("{separator}", ",").decimal == separator
+  expect NumberFormat(",", "{separator}").group == separator
 }
 
-// Shows the sign and the digits, with a bar for the decimal mark.
+// Shows the sign and the digits, with a bar for the decimal separator.
 fn shown(format: NumberFormat, text: Str) -> Text {
   reading = format.reading(number(text)) else return "doesn't read"
   sign = if reading.sign is some(written) { "{written}" } else { "" }
@@ -86,7 +86,7 @@ test misleads_a_german {
   "1.000.000mg" => true
 }
 
-test "a figure runs through the marks of both formats" {
+test "a figure runs through the separators of both formats" {
   to_french = Formats { source: english, target: french }
   expect is_misleading(number("1\u{202f}000mg"), to_french)
   expect not is_misleading(number("$1,050.50"), to_french)

@@ -4,7 +4,8 @@ part proofs/repair
 
 import ./alignment { Step }
 import ./counterparts {
-  Stored, counterparts_in, different_names, has_new_number, is_counterpart, is_repeat, times_in,
+  OldPair, counterparts_in, different_names, stated_converted_numbers, is_counterpart, is_repeat,
+  times_in,
 }
 import ./edits { stated_gap }
 import ./letter_case {
@@ -56,15 +57,15 @@ pub fn marks_for(
   claim every mark in result { is_safe(mark, source, target, formats) }
   claim follow_the_rules(result, source, target, sentence, formats, ignore_case)
 
-  stored = Stored(source, target, formats)
-  var marks = marks_one_by_one(stored, sentence, ignore_case)
+  pair = OldPair(source, target, formats)
+  var marks = marks_one_by_one(pair, sentence, ignore_case)
   spec proposed = marks
 
   // Nothing says which tag closes which, so the sentence's is the only new markup that we trust.
   trial = repaired(target, marks, formats)
   if tags_of(trial) != tags_of(sentence) { hold_back(edit marks, :tag, :tags_differ) }
-  if stored.has_converted_numbers() { hold_back(edit marks, :number, :converted_numbers) }
-  if stored.has_extra_names() { hold_back(edit marks, :name, :extra_names) }
+  if pair.has_converted_numbers() { hold_back(edit marks, :number, :converted_numbers) }
+  if pair.has_extra_names() { hold_back(edit marks, :name, :extra_names) }
 
   proof holding_back_keeps_the_edits(proposed, marks, source, sentence, ignore_case)
   proof holding_back_keeps_the_proposals(proposed, marks)
@@ -80,16 +81,16 @@ pub fn marks_for(
 }
 
 // Judges each change by itself, whatever becomes of the others.
-fn marks_one_by_one(stored: Stored, sentence: [Token], ignore_case: Bool) -> List<Mark> {
-  spec source = stored.source
-  spec target = stored.target
-  spec formats = stored.formats
+fn marks_one_by_one(pair: OldPair, sentence: [Token], ignore_case: Bool) -> List<Mark> {
+  spec source = pair.source
+  spec target = pair.target
+  spec formats = pair.formats
 
   claim covers(result, source, sentence)
   claim every mark in result { is_safe(mark, source, target, formats) }
   claim are_right(result, Doubts {}, source, target, sentence, formats, ignore_case)
 
-  steps = alignment.align(stored.source, sentence, ignore_case)
+  steps = alignment.align(pair.source, sentence, ignore_case)
   var marks = List<Mark>()
   for at, step in steps {
     invariant marks.flat_map(earlier_part) == steps[..at].flat_map(alignment.earlier_part)
@@ -108,18 +109,18 @@ fn marks_one_by_one(stored: Stored, sentence: [Token], ignore_case: Bool) -> Lis
       )
     }
 
-    marks.push(mark_for(step, stored, ignore_case))
+    marks.push(mark_for(step, pair, ignore_case))
   }
 
   marks
 }
 
-fn mark_for(step: Step, stored: Stored, ignore_case: Bool) -> Mark {
+fn mark_for(step: Step, pair: OldPair, ignore_case: Bool) -> Mark {
   match step {
     :removed(token) => :removed(token)
     :added(token) => :added(token)
     :paired(earlier, current, is_certain) =>
-      mark_pairing(earlier, current, is_certain, stored, ignore_case)
+      mark_pairing(earlier, current, is_certain, pair, ignore_case)
   }
 }
 
@@ -127,12 +128,12 @@ fn mark_pairing(
   earlier: Token,
   current: Token,
   is_certain: Bool,
-  stored: Stored,
+  pair: OldPair,
   ignore_case: Bool,
 ) -> Mark {
-  spec source = stored.source
-  spec target = stored.target
-  spec formats = stored.formats
+  spec source = pair.source
+  spec target = pair.target
+  spec formats = pair.formats
 
   claim is_safe(result, source, target, formats)
   claim if source.has(earlier) {
@@ -151,14 +152,12 @@ fn mark_pairing(
 
   if not earlier.is_replaceable_by(current) { return :changed(earlier, current, :wording) }
   if not is_certain { return :changed(earlier, current, :unclear_pairing) }
-  if stored.count_in_source(earlier) != 1 { return :changed(earlier, current, :repeated_in_source) }
+  if pair.count_in_source(earlier) != 1 { return :changed(earlier, current, :repeated_in_source) }
 
-  at = stored.find_counterpart(earlier) else return :changed(earlier, current, :missing_from_target)
-  if stored.count_counterparts(earlier) > 1 {
-    return :changed(earlier, current, :repeated_in_target)
-  }
+  at = pair.find_counterpart(earlier) else return :changed(earlier, current, :missing_from_target)
+  if pair.count_counterparts(earlier) > 1 { return :changed(earlier, current, :repeated_in_target) }
 
-  if not numbers.can_carry(current, stored.target[at], stored.formats) {
+  if not numbers.can_carry(current, pair.target[at], pair.formats) {
     return :changed(earlier, current, :number_format)
   }
 
@@ -242,7 +241,7 @@ pub spec fn follow_the_rules(
   ignore_case: Bool,
 ) -> Bool {
   doubts = Doubts {
-    converted_numbers: has_new_number(source, target, formats),
+    converted_numbers: stated_converted_numbers(source, target, formats),
     tags_differ: of_kind(target.map(token => unless_held_back(token, marks)), :tag)
       != of_kind(sentence, :tag),
     extra_names: different_names(target) > different_names(source),

@@ -101,7 +101,7 @@ pub fn in_random_case(edit rng: Rng, original: [Token]) -> List<Token> {
 }
 
 fn number_format(decimal: Str, group: Str) -> NumberFormat {
-  NumberFormat(decimal, group) catch _ { panic("the samples' marks are valid") }
+  NumberFormat(decimal, group) catch _ { panic("the samples' separators are valid") }
 }
 
 pub const english = number_format(".", ",")
@@ -121,7 +121,7 @@ const amounts: List<Text> = [
   "2.5mg", "$1,050.50", "5-1,000",
 ]
 
-// Puts a format's marks in place of the English ones.
+// Puts a format's separators in place of the English ones.
 pub fn localized(text: Str, format: NumberFormat) -> Text {
   text.split('.').map(part => part.replace(",", "{format.group}")).join("{format.decimal}")
 }

@@ -1,7 +1,7 @@
 // The pieces that sentences are made of.
 
-// Punctuation counts as a word. The other kinds are values, which are expected to pass through a
-// translation unchanged, and so can be replaced.
+// Punctuation counts as a word. The other kinds are values, which can be replaced without a new
+// translation. A target is expected to copy them, though it may write a number in its own format.
 pub type Kind = word | number | name | tag
 
 // Two tokens are the same only if they have the same kind and exactly the same text.

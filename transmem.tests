@@ -503,9 +503,9 @@ test "formats can be set, changed and cleared, which changes no pair or date" (s
   }
 }
 
-test "any marks are either refused, or saved and read back" (decimal: Char, group: Char) {
+test "any separators are either refused, or saved and read back" (decimal: Char, group: Char) {
   target = NumberFormat("{decimal}", "{group}") catch _ {
-    expect decimal == group or [decimal, group].any(mark => mark is '0'..='9' | '+' | '-')
+    expect decimal == group or [decimal, group].any(c => c is '0'..='9' | '+' | '-')
     return
   }
 
@@ -537,14 +537,14 @@ test "bytes that were saved with formats are still read, and written the same wa
 }
 
 test "a saved memory doesn't open if one of its formats would be refused" {
-  for mark in [`","`, `""`, `".."`, `"5"`, `"-"`] {
-    expect json.try_decode<Memory>(json_with_formats.replace_first(`"."`, mark)) is none
+  for separator in [`","`, `""`, `".."`, `"5"`, `"-"`] {
+    expect json.try_decode<Memory>(json_with_formats.replace_first(`"."`, separator)) is none
   }
 
   var memory = Memory.new()
   memory.set_formats(english_to_german)
-  for mark in [",", "5", "-"] {
-    expect bytes.try_decode<Memory>(bytes.encode(memory).replace(".", mark)) is none
+  for separator in [",", "5", "-"] {
+    expect bytes.try_decode<Memory>(bytes.encode(memory).replace(".", separator)) is none
   }
 
   expect bytes.try_decode<Memory>(bytes.encode(memory).replace(".", "'")) is not none

@@ -1,4 +1,4 @@
-// Why a number that's rewritten with another format's marks says the same.
+// Why a number that's rewritten with another format's separators says the same.
 
 part of numbers
 
@@ -24,7 +24,7 @@ pub proof fn carrying_keeps_the_value(
   }
 }
 
-// The two texts have their signs, digits and marks in the same places.
+// The two texts have their signs, digits and separators in the same places.
 proof fn rewriting_keeps_the_reading(both: Formats, before: [Char], after: [Char]) {
   require both.is_rewriting(before, after)
   claim if both.source.stated_signed(before) is some(reading) {
@@ -34,7 +34,7 @@ proof fn rewriting_keeps_the_reading(both: Formats, before: [Char], after: [Char
   if before.size > 0 and before[0] is '+' | '-' {
     rewriting_keeps_the_digits(both, before[0], before[1..], after[1..])
   } else {
-    // No mark is a sign, so rewriting can't add one.
+    // No separator is a sign, so rewriting can't add one.
     rewriting_keeps_the_digits(both, none, before, after)
   }
 }
