@@ -18,6 +18,10 @@ pub type OldPair {
   }
 
 pub fn OldPair.new(source: [Token], target: [Token], formats: Formats?) -> OldPair {
+  // The specs of a suggestion suppose that this returns.
+  claim never panics
+  claim terminates
+
   claim result.source == source and result.target == target and result.formats == formats
 
   if formats is none { return OldPair { source, target, formats } }
@@ -31,7 +35,7 @@ pub fn OldPair.new(source: [Token], target: [Token], formats: Formats?) -> OldPa
 }
 
 pub fn OldPair.count_in_source(self, value: Token) -> Int {
-  claim result == times_in(@source, value, @formats)
+  claim result == times_in_source(self, value)
 
   reading = in_source(value, @formats)
   if reading is none { return @source.count(token => token == value) }
@@ -39,7 +43,7 @@ pub fn OldPair.count_in_source(self, value: Token) -> Int {
 }
 
 pub fn OldPair.count_counterparts(self, value: Token) -> Int {
-  claim result == counterparts_in(@target, value, @formats)
+  claim result == counterparts_in_target(self, value)
 
   reading = in_source(value, @formats)
   alike = if reading is none { 0 } else { @target_readings.count(other => other == reading) }
@@ -48,7 +52,7 @@ pub fn OldPair.count_counterparts(self, value: Token) -> Int {
 }
 
 pub fn OldPair.find_counterpart(self, value: Token) -> Size? {
-  claim (result is none) == (counterparts_in(@target, value, @formats) == 0)
+  claim (result is none) == (counterparts_in_target(self, value) == 0)
   claim if result is some(at) {
     at < @target.size and is_counterpart(@target[at], value, @formats)
   }
@@ -62,7 +66,7 @@ pub fn OldPair.find_counterpart(self, value: Token) -> Size? {
 // floor or a unit. It would go stale if that one changed, and any that do match may do so by
 // chance.
 pub fn OldPair.has_converted_numbers(self) -> Bool {
-  claim result == stated_converted_numbers(@source, @target, @formats)
+  claim result == stated_converted_numbers(self)
 
   written = Set.of(@source.filter(token => token.kind == :number))
   readings = Set.of(@source_readings)
@@ -76,7 +80,7 @@ pub fn OldPair.has_converted_numbers(self) -> Bool {
 // An extra name is probably another spelling of one of the source's, such as its possessive. It
 // would be left behind if that one changed.
 pub fn OldPair.has_extra_names(self) -> Bool {
-  claim result == (different_names(@target) > different_names(@source))
+  claim result == stated_extra_names(self)
 
   count_names(@target) > count_names(@source)
 }
@@ -109,19 +113,24 @@ pub spec fn is_repeat(a: Token, b: Token, formats: Formats?) -> Bool {
     or (stated_in_source(a, formats) is some(reading) and stated_in_source(b, formats) == reading)
 }
 
-pub spec fn times_in(source: [Token], value: Token, formats: Formats?) -> Int {
-  source.count(token => is_repeat(token, value, formats))
+pub spec fn times_in_source(pair: OldPair, value: Token) -> Int {
+  pair.source.count(token => is_repeat(token, value, pair.formats))
 }
 
-pub spec fn counterparts_in(target: [Token], value: Token, formats: Formats?) -> Int {
-  target.count(token => is_counterpart(token, value, formats))
+pub spec fn counterparts_in_target(pair: OldPair, value: Token) -> Int {
+  pair.target.count(token => is_counterpart(token, value, pair.formats))
 }
 
 // Some number of the target is nobody's counterpart.
-pub spec fn stated_converted_numbers(source: [Token], target: [Token], formats: Formats?) -> Bool {
-  any token in target {
-    token.kind == :number and not any value in source { is_counterpart(token, value, formats) }
+pub spec fn stated_converted_numbers(pair: OldPair) -> Bool {
+  any token in pair.target {
+    token.kind == :number
+      and not any value in pair.source { is_counterpart(token, value, pair.formats) }
   }
+}
+
+pub spec fn stated_extra_names(pair: OldPair) -> Bool {
+  different_names(pair.target) > different_names(pair.source)
 }
 
 // How many names there are, if a repeated one counts once.

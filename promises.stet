@@ -8,18 +8,15 @@ spec fn is_faithful(
   formats: Formats?,
   ignore_case: Bool,
 ) -> Bool {
-  (found.score == 100) == (found.pair.source == sentence)
+  pair = OldPair(found.pair.source, found.pair.target, formats)
+  (found.score == 100) == (pair.source == sentence)
     and found.score
-      == ranking.stated_score(found.pair.source, sentence, found.matching_sides, ignore_case)
-    and repair.covers(found.marks, found.pair.source, sentence)
-    and (every mark in found.marks {
-      repair.is_safe(mark, found.pair.source, found.pair.target, formats)
-    })
-    and repair.follow_the_rules(
-      found.marks, found.pair.source, found.pair.target, sentence, formats, ignore_case,
-    )
-    and repair.is_repair(found.target, found.pair.target, found.marks, formats)
-    and repair.has_new_values(found.target, found.pair.target, found.marks, formats)
+      == ranking.stated_score(pair.source, sentence, found.matching_sides, ignore_case)
+    and repair.covers(found.marks, pair.source, sentence)
+    and (every mark in found.marks { repair.is_safe(mark, pair) })
+    and repair.follow_the_rules(found.marks, pair, sentence, ignore_case)
+    and repair.is_repair(found.target, pair, found.marks)
+    and repair.has_new_values(found.target, pair, found.marks)
 }
 
 spec fn is_as_stored(found: Suggestion) -> Bool {
@@ -78,6 +75,11 @@ spec fn copies_nothing_misleading(found: Suggestion, formats: Formats?) -> Bool 
         not numbers.stated_misleading(written, formats)
       }
   }
+}
+
+spec fn keeps_unchanged_values(found: Suggestion, formats: Formats?) -> Bool {
+  pair = OldPair(found.pair.source, found.pair.target, formats)
+  repair.keeps_unchanged(found.target, pair, found.marks)
 }
 
 // The tags, read in order, are either exactly the stored target's or exactly the sentence's.

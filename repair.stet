@@ -4,8 +4,8 @@ part proofs/repair
 
 import ./alignment { Step }
 import ./counterparts {
-  OldPair, counterparts_in, different_names, stated_converted_numbers, is_counterpart, is_repeat,
-  times_in,
+  OldPair, counterparts_in_target, is_counterpart, is_repeat, stated_converted_numbers,
+  stated_extra_names, times_in_source,
 }
 import ./edits { stated_gap }
 import ./letter_case {
@@ -46,49 +46,42 @@ pub fn Mark.needs_human(self) -> Bool {
 }
 
 // Returns marks that cover the old source and the new sentence, both in order.
-pub fn marks_for(
-  source: [Token],
-  target: [Token],
-  sentence: [Token],
-  formats: Formats?,
-  ignore_case: Bool,
-) -> List<Mark> {
-  claim covers(result, source, sentence)
-  claim every mark in result { is_safe(mark, source, target, formats) }
-  claim follow_the_rules(result, source, target, sentence, formats, ignore_case)
+pub fn marks_for(pair: OldPair, sentence: [Token], ignore_case: Bool) -> List<Mark> {
+  claim covers(result, pair.source, sentence)
+  claim every mark in result { is_safe(mark, pair) }
+  claim follow_the_rules(result, pair, sentence, ignore_case)
 
-  pair = OldPair(source, target, formats)
   var marks = marks_one_by_one(pair, sentence, ignore_case)
   spec proposed = marks
 
   // Nothing says which tag closes which, so the sentence's is the only new markup that we trust.
-  trial = repaired(target, marks, formats)
+  trial = repaired(pair, marks)
   if tags_of(trial) != tags_of(sentence) { hold_back(edit marks, :tag, :tags_differ) }
   if pair.has_converted_numbers() { hold_back(edit marks, :number, :converted_numbers) }
   if pair.has_extra_names() { hold_back(edit marks, :name, :extra_names) }
 
-  proof holding_back_keeps_the_edits(proposed, marks, source, sentence, ignore_case)
+  proof holding_back_keeps_the_edits(proposed, marks, pair.source, sentence, ignore_case)
   proof holding_back_keeps_the_proposals(proposed, marks)
-  proof repair_makes_the_proposals(trial, proposed, source, target, sentence, formats)
+  proof repair_makes_the_proposals(trial, proposed, pair, sentence)
   prove every mark in proposed {
     if mark is :changed(a, b, :converted_numbers | :tags_differ | :number_format | :extra_names) {
       a.kind == :number and b.kind == :number
     }
   }
 
-  proof other_kinds_are_ignored(:tag, trial, target.map(token => unless_held_back(token, marks)))
+  proof other_kinds_are_ignored(
+    :tag,
+    trial,
+    pair.target.map(token => unless_held_back(token, marks)),
+  )
   marks
 }
 
 // Judges each change by itself, whatever becomes of the others.
 fn marks_one_by_one(pair: OldPair, sentence: [Token], ignore_case: Bool) -> List<Mark> {
-  spec source = pair.source
-  spec target = pair.target
-  spec formats = pair.formats
-
-  claim covers(result, source, sentence)
-  claim every mark in result { is_safe(mark, source, target, formats) }
-  claim are_right(result, Doubts {}, source, target, sentence, formats, ignore_case)
+  claim covers(result, pair.source, sentence)
+  claim every mark in result { is_safe(mark, pair) }
+  claim are_right(result, Doubts {}, pair, sentence, ignore_case)
 
   steps = alignment.align(pair.source, sentence, ignore_case)
   var marks = List<Mark>()
@@ -100,11 +93,9 @@ fn marks_one_by_one(pair: OldPair, sentence: [Token], ignore_case: Bool) -> List
     invariant every k in 0..marks.size {
       is_right(
         marks[k],
-        is_certain_after(marks[..k], source, sentence, ignore_case),
+        is_certain_after(marks[..k], pair.source, sentence, ignore_case),
         Doubts {},
-        source,
-        target,
-        formats,
+        pair,
         ignore_case,
       )
     }
@@ -131,19 +122,11 @@ fn mark_pairing(
   pair: OldPair,
   ignore_case: Bool,
 ) -> Mark {
-  spec source = pair.source
-  spec target = pair.target
-  spec formats = pair.formats
-
-  claim is_safe(result, source, target, formats)
-  claim if source.has(earlier) {
-    is_right(result, is_certain, Doubts {}, source, target, formats, ignore_case)
-  }
+  claim is_safe(result, pair)
+  claim if pair.source.has(earlier) { is_right(result, is_certain, Doubts {}, pair, ignore_case) }
 
   claim (result is :replaced(_, _, _) | :changed(_, _, :number_format))
-    == (is_certain
-      and earlier != current
-      and is_unambiguous(earlier, current, source, target, formats))
+    == (is_certain and earlier != current and is_unambiguous(earlier, current, pair))
 
   if earlier == current { return :same(earlier) }
   if ignore_case and is_change_of_case(earlier, current) {
@@ -189,17 +172,17 @@ fn hold_back(edit marks: List<Mark>, kind: Kind, reason: Reason) {
 
 // Returns the target with the marks' replacements made. Their positions were all found in the old
 // target, so two values can trade places.
-pub fn repaired(target: [Token], marks: [Mark], formats: Formats?) -> List<Token> {
+pub fn repaired(pair: OldPair, marks: [Mark]) -> List<Token> {
   proved require every mark in marks {
-    if mark is :replaced(_, _, at) { at < target.size }
+    if mark is :replaced(_, _, at) { at < pair.target.size }
   }
 
-  claim is_repair(result, target, marks, formats)
+  claim is_repair(result, pair, marks)
 
-  var tokens = copy target
+  var tokens = copy pair.target
   for mark in marks {
     if mark is :replaced(_, current, at) {
-      tokens[at] = numbers.carried(current, target[at], formats)
+      tokens[at] = numbers.carried(current, pair.target[at], pair.formats)
     }
   }
 
@@ -234,20 +217,18 @@ spec data Doubts {
 
 pub spec fn follow_the_rules(
   marks: [Mark],
-  source: [Token],
-  target: [Token],
+  pair: OldPair,
   sentence: [Token],
-  formats: Formats?,
   ignore_case: Bool,
 ) -> Bool {
   doubts = Doubts {
-    converted_numbers: stated_converted_numbers(source, target, formats),
-    tags_differ: of_kind(target.map(token => unless_held_back(token, marks)), :tag)
+    converted_numbers: stated_converted_numbers(pair),
+    tags_differ: of_kind(pair.target.map(token => unless_held_back(token, marks)), :tag)
       != of_kind(sentence, :tag),
-    extra_names: different_names(target) > different_names(source),
+    extra_names: stated_extra_names(pair),
   }
 
-  are_right(marks, doubts, source, target, sentence, formats, ignore_case)
+  are_right(marks, doubts, pair, sentence, ignore_case)
 }
 
 // What a token of the target would become if only the first five reasons counted.
@@ -278,21 +259,17 @@ pub spec fn of_kind(tokens: [Token], kind: Kind) -> [Token] {
 spec fn are_right(
   marks: [Mark],
   doubts: Doubts,
-  source: [Token],
-  target: [Token],
+  pair: OldPair,
   sentence: [Token],
-  formats: Formats?,
   ignore_case: Bool,
 ) -> Bool {
-  marks.sum(mark => mark_cost(mark, ignore_case)) == stated_cost(source, sentence, ignore_case)
+  marks.sum(mark => mark_cost(mark, ignore_case)) == stated_cost(pair.source, sentence, ignore_case)
     and every at in 0..marks.size {
       is_right(
         marks[at],
-        is_certain_after(marks[..at], source, sentence, ignore_case),
+        is_certain_after(marks[..at], pair.source, sentence, ignore_case),
         doubts,
-        source,
-        target,
-        formats,
+        pair,
         ignore_case,
       )
     }
@@ -324,16 +301,14 @@ spec fn is_right(
   mark: Mark,
   is_certain: Bool,
   doubts: Doubts,
-  source: [Token],
-  target: [Token],
-  formats: Formats?,
+  pair: OldPair,
   ignore_case: Bool,
 ) -> Bool {
   match mark {
-    :replaced(a, b, _) => a != b
-      and first_reason(a, b, is_certain, doubts, source, target, formats, ignore_case) is none
-    :changed(a, b, reason) => a != b
-      and first_reason(a, b, is_certain, doubts, source, target, formats, ignore_case) == reason
+    :replaced(a, b, _) =>
+      a != b and first_reason(a, b, is_certain, doubts, pair, ignore_case) is none
+    :changed(a, b, reason) =>
+      a != b and first_reason(a, b, is_certain, doubts, pair, ignore_case) == reason
     :same(_) | :removed(_) | :added(_) => true
   }
 }
@@ -343,21 +318,19 @@ spec fn first_reason(
   current: Token,
   is_certain: Bool,
   doubts: Doubts,
-  source: [Token],
-  target: [Token],
-  formats: Formats?,
+  pair: OldPair,
   ignore_case: Bool,
 ) -> Reason? {
   if ignore_case and differ_only_in_case(earlier, current) { return :letter_case }
   if earlier.kind == :word or current.kind != earlier.kind { return :wording }
   if not is_certain { return :unclear_pairing }
-  if times_in(source, earlier, formats) > 1 { return :repeated_in_source }
-  if counterparts_in(target, earlier, formats) == 0 { return :missing_from_target }
-  if counterparts_in(target, earlier, formats) > 1 { return :repeated_in_target }
+  if times_in_source(pair, earlier) > 1 { return :repeated_in_source }
+  if counterparts_in_target(pair, earlier) == 0 { return :missing_from_target }
+  if counterparts_in_target(pair, earlier) > 1 { return :repeated_in_target }
   if earlier.kind == :number and doubts.converted_numbers { return :converted_numbers }
   if earlier.kind == :tag and doubts.tags_differ { return :tags_differ }
-  has_a_place = any token in target {
-    is_counterpart(token, earlier, formats) and numbers.fits(current, token, formats)
+  has_a_place = any token in pair.target {
+    is_counterpart(token, earlier, pair.formats) and numbers.fits(current, token, pair.formats)
   }
 
   if not has_a_place { return :number_format }
@@ -367,68 +340,56 @@ spec fn first_reason(
 
 // If the mark is a replacement, it's unambiguous, it points at the old value's counterpart, and the
 // new value fits there.
-pub spec fn is_safe(mark: Mark, source: [Token], target: [Token], formats: Formats?) -> Bool {
+pub spec fn is_safe(mark: Mark, pair: OldPair) -> Bool {
   if mark is :replaced(earlier, current, at) {
-    is_unambiguous(earlier, current, source, target, formats)
-      and at < target.size
-      and is_counterpart(target[at], earlier, formats)
-      and numbers.fits(current, target[at], formats)
+    is_unambiguous(earlier, current, pair)
+      and at < pair.target.size
+      and is_counterpart(pair.target[at], earlier, pair.formats)
+      and numbers.fits(current, pair.target[at], pair.formats)
   } else {
     true
   }
 }
 
-spec fn is_unambiguous(
-  earlier: Token,
-  current: Token,
-  source: [Token],
-  target: [Token],
-  formats: Formats?,
-) -> Bool {
+spec fn is_unambiguous(earlier: Token, current: Token, pair: OldPair) -> Bool {
   earlier.kind != :word
     and current.kind == earlier.kind
-    and times_in(source, earlier, formats) == 1
-    and counterparts_in(target, earlier, formats) == 1
+    and times_in_source(pair, earlier) == 1
+    and counterparts_in_target(pair, earlier) == 1
 }
 
 // A position that a mark replaces has the new value, and every other position is untouched.
-pub spec fn is_repair(tokens: [Token], target: [Token], marks: [Mark], formats: Formats?) -> Bool {
-  tokens.size == target.size and every position in 0..target.size {
+pub spec fn is_repair(tokens: [Token], pair: OldPair, marks: [Mark]) -> Bool {
+  tokens.size == pair.target.size and every position in 0..pair.target.size {
     if any mark in marks { mark is :replaced(_, _, at) and at == position } {
       any mark in marks {
         mark is :replaced(_, current, at)
           and at == position
-          and is_carried(tokens[position], current, target[position], formats)
+          and is_carried(tokens[position], current, pair.target[position], pair.formats)
       }
     } else {
-      tokens[position] == target[position]
+      tokens[position] == pair.target[position]
     }
   }
 }
 
 // Nobody is told that a value was carried over when the target doesn't have it.
-pub spec fn has_new_values(
-  tokens: [Token],
-  target: [Token],
-  marks: [Mark],
-  formats: Formats?,
-) -> Bool {
+pub spec fn has_new_values(tokens: [Token], pair: OldPair, marks: [Mark]) -> Bool {
   every mark in marks {
     if mark is :replaced(_, current, at) {
-      at < tokens.size and at < target.size and is_carried(tokens[at], current, target[at], formats)
+      at < tokens.size
+        and at < pair.target.size
+        and is_carried(tokens[at], current, pair.target[at], pair.formats)
     }
   }
 }
 
-pub spec fn keeps_unchanged(
-  tokens: [Token],
-  target: [Token],
-  marks: [Mark],
-  formats: Formats?,
-) -> Bool {
+pub spec fn keeps_unchanged(tokens: [Token], pair: OldPair, marks: [Mark]) -> Bool {
   every mark in marks {
-    every at, token in target {
-      if mark is :same(value) and is_counterpart(token, value, formats) { tokens.get(at) == token }
+    every at, token in pair.target {
+      if mark is :same(value) and is_counterpart(token, value, pair.formats) {
+        tokens.get(at) == token
+      }
     }
   }
 }

@@ -10,8 +10,10 @@ fn reuse(
   formats: Formats? = none,
   ignore_case: Bool = false,
 ) -> Text {
-  marks = marks_for(sentence(source), sentence(target), sentence(current), formats, ignore_case)
-  var text = shorthand(repaired(sentence(target), marks, formats))
+  (old_source, old_target) = (sentence(source), sentence(target))
+  pair = OldPair(old_source, old_target, formats)
+  marks = marks_for(pair, sentence(current), ignore_case)
+  var text = shorthand(repaired(pair, marks))
   for mark in marks.filter(mark => mark.needs_human()) {
     text += match mark {
       :changed(earlier, _, reason) => " [{earlier.text}: {reason.name}]"
@@ -63,10 +65,10 @@ test "a value that the target spells another way is left alone" {
 }
 
 test "a converted number that's stored as a word is left for a person" {
-  source = sentence("from floor 2 to floor 3")
-  target = sentence("vom 1 zum 2 Stock").map(token => Token { ..token, kind: :word })
-  marks = marks_for(source, target, sentence("from floor 5 to floor 3"), none, ignore_case: false)
-  expect repaired(target, marks, none) == target
+  (source, target) = (sentence("from floor 2 to floor 3"), sentence("vom '1 zum '2 Stock"))
+  pair = OldPair(source, target, none)
+  marks = marks_for(pair, sentence("from floor 5 to floor 3"), ignore_case: false)
+  expect repaired(pair, marks) == target
   expect marks[2] is :changed(_, _, :missing_from_target)
 }
 
@@ -215,12 +217,12 @@ fn check_against_model(
   formats: Formats? = none,
   ignore_case: Bool = false,
 ) {
-  marks = marks_for(source, target, current, formats, ignore_case)
+  pair = OldPair(source, target, formats)
+  marks = marks_for(pair, current, ignore_case)
   script = model.script_of(marks, ignore_case)
   expect script.cost == model.consensus(source, current, ignore_case).cost
   expect marks == model.marks(source, target, current, script.pairings, formats, ignore_case)
-  expect repaired(target, marks, formats)
-    == model.repaired(source, target, current, formats, ignore_case)
+  expect repaired(pair, marks) == model.repaired(source, target, current, formats, ignore_case)
 }
 
 test "the repair agrees with the model" (earlier: Short, extra: Short, current: Short) {

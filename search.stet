@@ -76,24 +76,21 @@ fn suggestion(
   claim copies_nothing_misleading(result, formats)
   claim keeps_extra_names(result)
   claim has_whole_markup(result, sentence)
-  claim repair.keeps_unchanged(result.target, pair.target, result.marks, formats)
+  claim keeps_unchanged_values(result, formats)
   claim result.pair == pair
   claim result.score == fit.score and result.matching_sides == fit.matching_sides
 
-  marks = repair.marks_for(pair.source, pair.target, sentence, formats, ignore_case)
-  target = repair.repaired(pair.target, marks, formats)
-  proof repair.replacements_never_collide(marks, pair.source, pair.target, sentence, formats)
-  proof repair.identical_sentences_have_no_differences(
-    marks, pair.source, pair.target, sentence, formats, ignore_case,
-  )
-  proof repair.unreplaced_kind_is_kept(:number, target, marks, pair.source, pair.target, formats)
-  proof repair.unreplaced_kind_is_kept(:tag, target, marks, pair.source, pair.target, formats)
-  proof repair.unreplaced_kind_is_kept(:name, target, marks, pair.source, pair.target, formats)
-  proof repair.replaced_tags_match_the_sentence(
-    target, marks, pair.source, pair.target, sentence, formats, ignore_case,
-  )
-  proof repair.replaced_values_are_kept(target, marks, pair.source, pair.target, formats)
-  proof repair.unchanged_values_are_kept(target, marks, pair.source, pair.target, sentence, formats)
+  old_pair = OldPair(pair.source, pair.target, formats)
+  marks = repair.marks_for(old_pair, sentence, ignore_case)
+  target = repair.repaired(old_pair, marks)
+  proof repair.replacements_never_collide(marks, old_pair, sentence)
+  proof repair.identical_sentences_have_no_differences(marks, old_pair, sentence, ignore_case)
+  proof repair.unreplaced_kind_is_kept(:number, target, marks, old_pair)
+  proof repair.unreplaced_kind_is_kept(:tag, target, marks, old_pair)
+  proof repair.unreplaced_kind_is_kept(:name, target, marks, old_pair)
+  proof repair.replaced_tags_match_the_sentence(target, marks, old_pair, sentence, ignore_case)
+  proof repair.replaced_values_are_kept(target, marks, old_pair)
+  proof repair.unchanged_values_are_kept(target, marks, old_pair, sentence)
   Suggestion { pair, score: fit.score, matching_sides: fit.matching_sides, target, marks }
 }
 

@@ -15,7 +15,7 @@ part storing, saving, search, promises
 import bytes { Bytes }
 import format { Levels, Reader }
 import json { Json }
-import ./counterparts { different_names, is_counterpart }
+import ./counterparts { OldPair, different_names, is_counterpart }
 import ./letter_case
 import ./numbers
 import ./ranking { Fit, Query }
@@ -211,9 +211,7 @@ pub fn Memory.suggest(
   claim every found in result { has_whole_markup(found, sentence) }
 
   // A value that didn't change stays as the translator wrote it.
-  claim every found in result {
-    repair.keeps_unchanged(found.target, found.pair.target, found.marks, @formats)
-  }
+  claim every found in result { keeps_unchanged_values(found, @formats) }
 
   // The pairs, their order and their scores come from a search that never sees the formats.
   claim result.size

@@ -3,15 +3,8 @@
 part of repair
 
 // Two marks that replaced one position would have the same old value, which the source has once.
-pub proof fn replacements_never_collide(
-  marks: [Mark],
-  source: [Token],
-  target: [Token],
-  sentence: [Token],
-  formats: Formats?,
-) {
-  require covers(marks, source, sentence),
-    every mark in marks { is_safe(mark, source, target, formats) }
+pub proof fn replacements_never_collide(marks: [Mark], pair: OldPair, sentence: [Token]) {
+  require covers(marks, pair.source, sentence), every mark in marks { is_safe(mark, pair) }
   claim every j in 0..marks.size {
     every i in 0..j { not collide(marks[i], marks[j]) }
   }
@@ -21,11 +14,12 @@ pub proof fn replacements_never_collide(
   } by {
     if marks[j] is :replaced(value, _, _) {
       prove marks == marks[..j] + [marks[j]] + marks[j + 1..]
-      prove source
+      prove pair.source
         == marks[..j].flat_map(earlier_part) + [value] + marks[j + 1..].flat_map(earlier_part)
-      prove marks[..j].flat_map(earlier_part).count(token => is_repeat(token, value, formats)) == 0
+      prove marks[..j].flat_map(earlier_part).count(token => is_repeat(token, value, pair.formats))
+        == 0
       prove every mark in marks[..j] {
-        every token in earlier_part(mark) { not is_repeat(token, value, formats) }
+        every token in earlier_part(mark) { not is_repeat(token, value, pair.formats) }
       }
     }
   }
@@ -35,33 +29,31 @@ pub proof fn replacements_never_collide(
 pub proof fn unchanged_values_are_kept(
   tokens: [Token],
   marks: [Mark],
-  source: [Token],
-  target: [Token],
+  pair: OldPair,
   sentence: [Token],
-  formats: Formats?,
 ) {
-  require covers(marks, source, sentence), is_repair(tokens, target, marks, formats)
-  require every mark in marks { is_safe(mark, source, target, formats) }
-  claim keeps_unchanged(tokens, target, marks, formats)
+  require covers(marks, pair.source, sentence), is_repair(tokens, pair, marks)
+  require every mark in marks { is_safe(mark, pair) }
+  claim keeps_unchanged(tokens, pair, marks)
 
   prove every j in 0..marks.size {
     every mark in marks {
       not (marks[j] is :replaced(value, _, _)
         and mark is :same(other)
-        and is_repeat(other, value, formats))
+        and is_repeat(other, value, pair.formats))
     }
   } by {
     if marks[j] is :replaced(value, _, _) {
-      prove source
+      prove pair.source
         == marks[..j].flat_map(earlier_part) + [value] + marks[j + 1..].flat_map(earlier_part)
-      absent_value_is_not_marked_same(marks[..j], value, formats)
-      absent_value_is_not_marked_same(marks[j + 1..], value, formats)
+      absent_value_is_not_marked_same(marks[..j], value, pair.formats)
+      absent_value_is_not_marked_same(marks[j + 1..], value, pair.formats)
     }
   }
 }
 
 proof fn absent_value_is_not_marked_same(marks: [Mark], value: Token, formats: Formats?) {
-  require times_in(marks.flat_map(earlier_part), value, formats) == 0
+  require marks.flat_map(earlier_part).count(token => is_repeat(token, value, formats)) == 0
   claim every mark in marks {
     if mark is :same(other) { not is_repeat(other, value, formats) }
   }
@@ -77,15 +69,13 @@ spec fn collide(a: Mark, b: Mark) -> Bool {
 
 pub proof fn identical_sentences_have_no_differences(
   marks: [Mark],
-  source: [Token],
-  target: [Token],
+  pair: OldPair,
   sentence: [Token],
-  formats: Formats?,
   ignore_case: Bool,
 ) {
-  require covers(marks, source, sentence)
-  require follow_the_rules(marks, source, target, sentence, formats, ignore_case)
-  claim if source == sentence {
+  require covers(marks, pair.source, sentence)
+  require follow_the_rules(marks, pair, sentence, ignore_case)
+  claim if pair.source == sentence {
     every mark in marks { mark is :same(_) }
   } by {
     prove every mark in marks { mark_cost(mark, ignore_case) == 0 }
@@ -157,23 +147,20 @@ proof fn holding_back_keeps_the_proposals(before: [Mark], after: [Mark]) {
 proof fn repair_makes_the_proposals(
   tokens: [Token],
   marks: [Mark],
-  source: [Token],
-  target: [Token],
+  pair: OldPair,
   sentence: [Token],
-  formats: Formats?,
 ) {
-  require covers(marks, source, sentence),
-    every mark in marks { is_safe(mark, source, target, formats) }
-  require is_repair(tokens, target, marks, formats)
-  claim every at in 0..target.size {
-    if target[at].kind == :number and formats is not none {
+  require covers(marks, pair.source, sentence), every mark in marks { is_safe(mark, pair) }
+  require is_repair(tokens, pair, marks)
+  claim every at in 0..pair.target.size {
+    if pair.target[at].kind == :number and pair.formats is not none {
       tokens[at].kind == :number
     } else {
-      is_held_back(target[at], marks) or tokens[at] == unless_held_back(target[at], marks)
+      is_held_back(pair.target[at], marks) or tokens[at] == unless_held_back(pair.target[at], marks)
     }
   }
 
-  replacements_never_collide(marks, source, target, sentence, formats)
+  replacements_never_collide(marks, pair, sentence)
 }
 
 spec fn is_held_back(token: Token, marks: [Mark]) -> Bool {
@@ -187,22 +174,18 @@ spec fn is_held_back(token: Token, marks: [Mark]) -> Bool {
 pub proof fn replaced_tags_match_the_sentence(
   tokens: [Token],
   marks: [Mark],
-  source: [Token],
-  target: [Token],
+  pair: OldPair,
   sentence: [Token],
-  formats: Formats?,
   ignore_case: Bool,
 ) {
-  require covers(marks, source, sentence),
-    every mark in marks { is_safe(mark, source, target, formats) }
-  require is_repair(tokens, target, marks, formats),
-    follow_the_rules(marks, source, target, sentence, formats, ignore_case)
+  require covers(marks, pair.source, sentence), every mark in marks { is_safe(mark, pair) }
+  require is_repair(tokens, pair, marks), follow_the_rules(marks, pair, sentence, ignore_case)
   claim if replaces_any(marks, :tag) { of_kind(tokens, :tag) == of_kind(sentence, :tag) } by {
-    trial = target.map(token => unless_held_back(token, marks))
+    trial = pair.target.map(token => unless_held_back(token, marks))
     prove every mark in marks {
       if mark is :changed(a, _, :number_format) { a.kind == :number }
     } by {
-      if mark is :changed(a, b, :number_format) { other_values_always_fit(a, b, target, formats) }
+      if mark is :changed(a, b, :number_format) { other_values_always_fit(a, b, pair) }
     }
 
     prove every mark in marks {
@@ -211,43 +194,33 @@ pub proof fn replaced_tags_match_the_sentence(
       }
     }
 
-    repair_makes_the_proposals(tokens, marks, source, target, sentence, formats)
+    repair_makes_the_proposals(tokens, marks, pair, sentence)
     other_kinds_are_ignored(:tag, tokens, trial)
   }
 }
 
-proof fn other_values_always_fit(
-  earlier: Token,
-  current: Token,
-  target: [Token],
-  formats: Formats?,
-) {
+proof fn other_values_always_fit(earlier: Token, current: Token, pair: OldPair) {
   claim if earlier.kind != :number
       and current.kind != :number
-      and counterparts_in(target, earlier, formats) > 0 {
-    any token in target {
-      is_counterpart(token, earlier, formats) and numbers.fits(current, token, formats)
+      and counterparts_in_target(pair, earlier) > 0 {
+    any token in pair.target {
+      is_counterpart(token, earlier, pair.formats) and numbers.fits(current, token, pair.formats)
     }
   }
 }
 
-pub proof fn replaced_values_are_kept(
-  tokens: [Token],
-  marks: [Mark],
-  source: [Token],
-  target: [Token],
-  formats: Formats?,
-) {
-  require has_new_values(tokens, target, marks, formats)
-  require every mark in marks { is_safe(mark, source, target, formats) }
+pub proof fn replaced_values_are_kept(tokens: [Token], marks: [Mark], pair: OldPair) {
+  require has_new_values(tokens, pair, marks)
+  require every mark in marks { is_safe(mark, pair) }
   claim every mark in marks {
     if mark is :replaced(earlier, current, at) {
-      is_label = target[at] == earlier and numbers.stated_in_target(earlier, formats) is none
-      numbers.keeps_value(tokens[at], current, is_label, formats)
+      is_label =
+        pair.target[at] == earlier and numbers.stated_in_target(earlier, pair.formats) is none
+      numbers.keeps_value(tokens[at], current, is_label, pair.formats)
     }
   } by {
     if mark is :replaced(_, current, at) {
-      numbers.carrying_keeps_the_value(tokens[at], current, target[at], formats)
+      numbers.carrying_keeps_the_value(tokens[at], current, pair.target[at], pair.formats)
     }
   }
 }
@@ -257,18 +230,12 @@ spec fn replaces_any(marks: [Mark], kind: Kind) -> Bool {
 }
 
 // If no value of a kind is replaced, the target has the same ones as before.
-pub proof fn unreplaced_kind_is_kept(
-  kind: Kind,
-  tokens: [Token],
-  marks: [Mark],
-  source: [Token],
-  target: [Token],
-  formats: Formats?,
-) {
-  require is_repair(tokens, target, marks, formats),
-    every mark in marks { is_safe(mark, source, target, formats) }
-  claim if not replaces_any(marks, kind) { of_kind(tokens, kind) == of_kind(target, kind) } by {
-    other_kinds_are_ignored(kind, tokens, target)
+pub proof fn unreplaced_kind_is_kept(kind: Kind, tokens: [Token], marks: [Mark], pair: OldPair) {
+  require is_repair(tokens, pair, marks), every mark in marks { is_safe(mark, pair) }
+  claim if not replaces_any(marks, kind) {
+    of_kind(tokens, kind) == of_kind(pair.target, kind)
+  } by {
+    other_kinds_are_ignored(kind, tokens, pair.target)
   }
 }
 
