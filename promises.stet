@@ -31,29 +31,27 @@ spec fn marks_case_only_in_words(found: Suggestion, ignore_case: Bool) -> Bool {
   }
 }
 
-// If the old target has a number that's nobody's counterpart, its numbers come back as they were,
-// and no change to a number is passed off as done.
+// If the old target has a number that's nobody's counterpart, its numbers are left alone.
 spec fn keeps_converted_numbers(found: Suggestion, formats: Formats?) -> Bool {
-  old_numbers = repair.of_kind(found.pair.target, :number)
-  are_all_found = every token in old_numbers {
+  are_all_found = every token in repair.of_kind(found.pair.target, :number) {
     any value in found.pair.source { is_counterpart(token, value, formats) }
   }
 
-  if are_all_found { return true }
-  repair.of_kind(found.target, :number) == old_numbers and every mark in found.marks {
-    if mark is :replaced(earlier, current, _) {
-      earlier.kind != :number and current.kind != :number
-    }
-  }
+  are_all_found or leaves_alone(found, :number)
 }
 
-// If the old target has more different names than its source, its names come back as they were,
-// and no change to a name is passed off as done.
+// If the old target has more different names than its source, its names are left alone.
 spec fn keeps_extra_names(found: Suggestion) -> Bool {
-  if different_names(found.pair.target) <= different_names(found.pair.source) { return true }
-  repair.of_kind(found.target, :name) == repair.of_kind(found.pair.target, :name)
+  different_names(found.pair.target) <= different_names(found.pair.source)
+    or leaves_alone(found, :name)
+}
+
+// The target's values of this kind come back as they were, and no change to one is passed off as
+// done.
+spec fn leaves_alone(found: Suggestion, kind: Kind) -> Bool {
+  repair.of_kind(found.target, kind) == repair.of_kind(found.pair.target, kind)
     and every mark in found.marks {
-      if mark is :replaced(earlier, current, _) { earlier.kind != :name and current.kind != :name }
+      if mark is :replaced(earlier, current, _) { earlier.kind != kind and current.kind != kind }
     }
 }
 

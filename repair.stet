@@ -1,4 +1,7 @@
 // Carries changed values over into an old target, and marks the differences that remain.
+//
+// That takes two passes. The first proposes to replace each changed value whose place in the target
+// is clear. The second holds back the proposals that still aren't safe.
 
 part proofs/repair
 
@@ -22,7 +25,8 @@ pub type Mark =
   | removed(Token)
   | added(Token)
 
-// Why a change wasn't carried over. If several apply, the first of them is given.
+// Why a change wasn't carried over. If several apply, the first of them is given. The reasons not
+// to propose a replacement come before the reasons to hold one back.
 pub table Reason      | description: Str {
   letter_case         | "the words differ only in case, so the target's capitals may need to change"
   wording             | "it isn't a value changing to another of its kind"
@@ -51,24 +55,22 @@ pub fn marks_for(pair: OldPair, sentence: [Token], ignore_case: Bool) -> List<Ma
   claim every mark in result { is_safe(mark, pair) }
   claim follow_the_rules(result, pair, sentence, ignore_case)
 
-  var marks = marks_one_by_one(pair, sentence, ignore_case)
+  var marks = proposed_marks(pair, sentence, ignore_case)
   spec proposed = marks
 
   // Nothing says which tag closes which, so the sentence's is the only new markup that we trust.
   trial = repaired(pair, marks)
-  if tags_of(trial) != tags_of(sentence) { hold_back(edit marks, :tag, :tags_differ) }
-  if pair.has_converted_numbers() { hold_back(edit marks, :number, :converted_numbers) }
-  if pair.has_extra_names() { hold_back(edit marks, :name, :extra_names) }
+  doubts = Doubts {
+    converted_numbers: pair.has_converted_numbers(),
+    tags_differ: tags_of(trial) != tags_of(sentence),
+    extra_names: pair.has_extra_names(),
+  }
+
+  hold_back(edit marks, doubts, pair)
 
   proof holding_back_keeps_the_edits(proposed, marks, pair.source, sentence, ignore_case)
   proof holding_back_keeps_the_proposals(proposed, marks)
   proof repair_makes_the_proposals(trial, proposed, pair, sentence)
-  prove every mark in proposed {
-    if mark is :changed(a, b, :converted_numbers | :tags_differ | :number_format | :extra_names) {
-      a.kind == :number and b.kind == :number
-    }
-  }
-
   proof other_kinds_are_ignored(
     :tag,
     trial,
@@ -77,11 +79,11 @@ pub fn marks_for(pair: OldPair, sentence: [Token], ignore_case: Bool) -> List<Ma
   marks
 }
 
-// Judges each change by itself, whatever becomes of the others.
-fn marks_one_by_one(pair: OldPair, sentence: [Token], ignore_case: Bool) -> List<Mark> {
+// Returns the marks as they are before anything is held back, so each :replaced is just a proposal.
+fn proposed_marks(pair: OldPair, sentence: [Token], ignore_case: Bool) -> List<Mark> {
   claim covers(result, pair.source, sentence)
-  claim every mark in result { is_safe(mark, pair) }
-  claim are_right(result, Doubts {}, pair, sentence, ignore_case)
+  claim every mark in result { is_placed(mark, pair) }
+  claim are_right(result, none, pair, sentence, ignore_case)
 
   steps = alignment.align(pair.source, sentence, ignore_case)
   var marks = List<Mark>()
@@ -94,7 +96,7 @@ fn marks_one_by_one(pair: OldPair, sentence: [Token], ignore_case: Bool) -> List
       is_right(
         marks[k],
         is_certain_after(marks[..k], pair.source, sentence, ignore_case),
-        Doubts {},
+        none,
         pair,
         ignore_case,
       )
@@ -122,10 +124,10 @@ fn mark_pairing(
   pair: OldPair,
   ignore_case: Bool,
 ) -> Mark {
-  claim is_safe(result, pair)
-  claim if pair.source.has(earlier) { is_right(result, is_certain, Doubts {}, pair, ignore_case) }
+  claim is_placed(result, pair)
+  claim if pair.source.has(earlier) { is_right(result, is_certain, none, pair, ignore_case) }
 
-  claim (result is :replaced(_, _, _) | :changed(_, _, :number_format))
+  claim (result is :replaced(_, _, _))
     == (is_certain and earlier != current and is_unambiguous(earlier, current, pair))
 
   if earlier == current { return :same(earlier) }
@@ -139,35 +141,49 @@ fn mark_pairing(
 
   at = pair.find_counterpart(earlier) else return :changed(earlier, current, :missing_from_target)
   if pair.count_counterparts(earlier) > 1 { return :changed(earlier, current, :repeated_in_target) }
-
-  if not numbers.can_carry(current, pair.target[at], pair.formats) {
-    return :changed(earlier, current, :number_format)
-  }
-
   :replaced(earlier, current, at)
 }
 
 fn tags_of(tokens: [Token]) -> List<Token> { tokens.filter(token => token.kind == :tag) }
 
-// Leaves every replacement of this kind of value for a person. The reason also takes the place of
-// number_format, which comes after it.
-fn hold_back(edit marks: List<Mark>, kind: Kind, reason: Reason) {
+// Each of these holds back a whole kind of value.
+data Doubts { converted_numbers: Bool, tags_differ: Bool, extra_names: Bool }
+
+// Leaves a proposal for a person if there's a reason to hold it back.
+fn hold_back(edit marks: List<Mark>, doubts: Doubts, pair: OldPair) {
+  proved require every mark in marks { is_placed(mark, pair) }
   claim marks.size == (old marks).size
   claim every at, mark in old marks {
     marks[at]
-      == if mark is :replaced(a, b, _) | :changed(a, b, :number_format) and a.kind == kind {
-        :changed(a, b, reason)
-      } else {
-        mark
-      }
+      == if mark is :replaced(a, b, _)
+          and stated_reason_to_hold_back(a, b, doubts, pair) is some(reason) {
+            :changed(a, b, reason)
+          } else {
+            mark
+          }
   }
 
+  claim every mark in marks { is_safe(mark, pair) }
+
   for edit mark in marks {
-    if mark is :replaced(earlier, current, _) | :changed(earlier, current, :number_format)
-        and earlier.kind == kind {
+    if mark is :replaced(earlier, current, at)
+        and reason_to_hold_back(current, pair.target[at], doubts, pair.formats) is some(reason) {
       mark = :changed(earlier, current, reason)
     }
   }
+}
+
+fn reason_to_hold_back(
+  current: Token,
+  counterpart: Token,
+  doubts: Doubts,
+  formats: Formats?,
+) -> Reason? {
+  if current.kind == :number and doubts.converted_numbers { return :converted_numbers }
+  if current.kind == :tag and doubts.tags_differ { return :tags_differ }
+  if not numbers.can_carry(current, counterpart, formats) { return :number_format }
+  if current.kind == :name and doubts.extra_names { return :extra_names }
+  none
 }
 
 // Returns the target with the marks' replacements made. Their positions were all found in the old
@@ -208,13 +224,6 @@ spec fn current_part(mark: Mark) -> [Token] {
   }
 }
 
-// What holds back a whole kind of value.
-spec data Doubts {
-  converted_numbers: Bool = false,
-  tags_differ: Bool = false,
-  extra_names: Bool = false,
-}
-
 pub spec fn follow_the_rules(
   marks: [Mark],
   pair: OldPair,
@@ -231,7 +240,7 @@ pub spec fn follow_the_rules(
   are_right(marks, doubts, pair, sentence, ignore_case)
 }
 
-// What a token of the target would become if only the first five reasons counted.
+// What a token of the target would become if every proposal were carried out.
 spec fn unless_held_back(token: Token, marks: [Mark]) -> Token {
   claim (any mark in marks { proposal(mark, token) == result })
     or (result == token and every mark in marks { proposal(mark, token) is none })
@@ -243,11 +252,14 @@ spec fn unless_held_back(token: Token, marks: [Mark]) -> Token {
 // The token's new value, if this mark replaces it, or would if it weren't held back.
 spec fn proposal(mark: Mark, token: Token) -> Token? {
   match mark {
-    :replaced(a, b, _)
-        | :changed(a, b, :converted_numbers | :tags_differ | :number_format | :extra_names)
-      if a == token => b
+    :replaced(a, b, _) if a == token => b
+    :changed(a, b, reason) if a == token and holds_back(reason) => b
     else => none
   }
+}
+
+spec fn holds_back(reason: Reason) -> Bool {
+  reason is :converted_numbers | :tags_differ | :number_format | :extra_names
 }
 
 pub spec fn of_kind(tokens: [Token], kind: Kind) -> [Token] {
@@ -255,10 +267,10 @@ pub spec fn of_kind(tokens: [Token], kind: Kind) -> [Token] {
 }
 
 // The marks are a cheapest way of editing the source into the sentence, and each is the right one
-// for its tokens.
+// for its tokens. Pass none for the doubts to judge marks before anything is held back.
 spec fn are_right(
   marks: [Mark],
-  doubts: Doubts,
+  doubts: Doubts?,
   pair: OldPair,
   sentence: [Token],
   ignore_case: Bool,
@@ -300,7 +312,7 @@ spec fn is_certain_after(
 spec fn is_right(
   mark: Mark,
   is_certain: Bool,
-  doubts: Doubts,
+  doubts: Doubts?,
   pair: OldPair,
   ignore_case: Bool,
 ) -> Bool {
@@ -317,7 +329,7 @@ spec fn first_reason(
   earlier: Token,
   current: Token,
   is_certain: Bool,
-  doubts: Doubts,
+  doubts: Doubts?,
   pair: OldPair,
   ignore_case: Bool,
 ) -> Reason? {
@@ -327,6 +339,15 @@ spec fn first_reason(
   if times_in_source(pair, earlier) > 1 { return :repeated_in_source }
   if counterparts_in_target(pair, earlier) == 0 { return :missing_from_target }
   if counterparts_in_target(pair, earlier) > 1 { return :repeated_in_target }
+  stated_reason_to_hold_back(earlier, current, try doubts, pair)
+}
+
+spec fn stated_reason_to_hold_back(
+  earlier: Token,
+  current: Token,
+  doubts: Doubts,
+  pair: OldPair,
+) -> Reason? {
   if earlier.kind == :number and doubts.converted_numbers { return :converted_numbers }
   if earlier.kind == :tag and doubts.tags_differ { return :tags_differ }
   has_a_place = any token in pair.target {
@@ -338,14 +359,20 @@ spec fn first_reason(
   none
 }
 
-// If the mark is a replacement, it's unambiguous, it points at the old value's counterpart, and the
-// new value fits there.
+// If the mark is a replacement, it's in its place, and the new value fits there.
 pub spec fn is_safe(mark: Mark, pair: OldPair) -> Bool {
+  is_placed(mark, pair)
+    and if mark is :replaced(_, current, at) {
+      numbers.fits(current, pair.target[at], pair.formats)
+    }
+}
+
+// If the mark is a replacement, it's unambiguous, and it points at the old value's counterpart.
+spec fn is_placed(mark: Mark, pair: OldPair) -> Bool {
   if mark is :replaced(earlier, current, at) {
     is_unambiguous(earlier, current, pair)
       and at < pair.target.size
       and is_counterpart(pair.target[at], earlier, pair.formats)
-      and numbers.fits(current, pair.target[at], pair.formats)
   } else {
     true
   }

@@ -4,7 +4,7 @@ part of repair
 
 // Two marks that replaced one position would have the same old value, which the source has once.
 pub proof fn replacements_never_collide(marks: [Mark], pair: OldPair, sentence: [Token]) {
-  require covers(marks, pair.source, sentence), every mark in marks { is_safe(mark, pair) }
+  require covers(marks, pair.source, sentence), every mark in marks { is_placed(mark, pair) }
   claim every j in 0..marks.size {
     every i in 0..j { not collide(marks[i], marks[j]) }
   }
@@ -150,7 +150,7 @@ proof fn repair_makes_the_proposals(
   pair: OldPair,
   sentence: [Token],
 ) {
-  require covers(marks, pair.source, sentence), every mark in marks { is_safe(mark, pair) }
+  require covers(marks, pair.source, sentence), every mark in marks { is_placed(mark, pair) }
   require is_repair(tokens, pair, marks)
   claim every at in 0..pair.target.size {
     if pair.target[at].kind == :number and pair.formats is not none {
@@ -165,8 +165,7 @@ proof fn repair_makes_the_proposals(
 
 spec fn is_held_back(token: Token, marks: [Mark]) -> Bool {
   any mark in marks {
-    mark is :changed(a, _, :converted_numbers | :tags_differ | :number_format | :extra_names)
-      and a == token
+    mark is :changed(a, _, reason) and a == token and holds_back(reason)
   }
 }
 
@@ -189,7 +188,7 @@ pub proof fn replaced_tags_match_the_sentence(
     }
 
     prove every mark in marks {
-      if mark is :changed(a, b, :converted_numbers | :tags_differ | :number_format | :extra_names) {
+      if mark is :changed(a, b, reason) and holds_back(reason) {
         a.kind != :tag and b.kind == a.kind
       }
     }
