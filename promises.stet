@@ -2,19 +2,14 @@
 
 part of transmem
 
-spec fn is_faithful(
-  found: Suggestion,
-  sentence: [Token],
-  formats: Formats?,
-  ignore_case: Bool,
-) -> Bool {
+spec fn is_faithful(found: Suggestion, query: Query, formats: Formats?) -> Bool {
   pair = OldPair(found.pair.source, found.pair.target, formats)
-  (found.score == 100) == (pair.source == sentence)
+  (found.score == 100) == (pair.source == query.sentence)
     and found.score
-      == ranking.stated_score(pair.source, sentence, found.matching_sides, ignore_case)
-    and repair.covers(found.marks, pair.source, sentence)
+      == ranking.stated_score(pair.source, query.sentence, found.matching_sides, query.ignore_case)
+    and repair.covers(found.marks, pair.source, query.sentence)
     and (every mark in found.marks { repair.is_safe(mark, pair) })
-    and repair.follow_the_rules(found.marks, pair, sentence, ignore_case)
+    and repair.follow_the_rules(found.marks, pair, query.sentence, query.ignore_case)
     and repair.is_repair(found.target, pair, found.marks)
     and repair.has_new_values(found.target, pair, found.marks)
 }

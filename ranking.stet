@@ -1,7 +1,7 @@
 // Scores a stored source against a new sentence, and says which of two matches is better.
 
 import ./edits { word_cost }
-import ./letter_case { compared, folded, stated_compared, stated_cost }
+import ./letter_case { folded, stated_cost, stated_folded }
 import ./sketch { Sketch }
 import ./tokens { Token }
 
@@ -31,18 +31,30 @@ pub fn Context.matching_sides(self, other: Context) -> Sides {
 // How well a stored pair fits a new sentence.
 pub data Fit { score: Score, edit_cost: Int, matching_sides: Sides } where edit_cost >= 0
 
-// A new sentence. It's compared with many sources, so any folding of it is done in advance.
+// What a lookup asks for. Its sentence is compared with many sources, so it's folded and sketched
+// in advance.
 pub type Query {
   pub readonly sentence: [Token],
+  pub readonly context: read Context,
   pub readonly ignore_case: Bool,
-  compared: List<Token>,
+  pub readonly sketch: Sketch,
+  folded: List<Token>,
 }
-  claim @compared == stated_compared(@sentence, @ignore_case)
+  claim @sketch.sentence == @sentence
+  claim @folded == stated_folded(@sentence)
 
-pub fn Query.new(sentence: [Token], ignore_case: Bool) -> Query {
-  claim result.sentence == sentence and result.ignore_case == ignore_case
+pub fn Query.new(sentence: [Token], context: Context, ignore_case: Bool) -> Query {
+  // The claims of a lookup suppose that this returns.
+  claim never panics
+  claim terminates
 
-  Query { sentence, ignore_case, compared: compared(sentence, ignore_case) }
+  claim result.sentence == sentence
+    and result.context == context
+    and result.ignore_case == ignore_case
+
+  tokens = folded(sentence)
+  sketch = Sketch.of_folded(sentence, tokens)
+  Query { sentence, context, ignore_case, sketch, folded: tokens }
 }
 
 pub fn fit(earlier: [Token], query: Query, matching_sides: Sides) -> Fit {
@@ -55,11 +67,10 @@ pub fn fit(earlier: [Token], query: Query, matching_sides: Sides) -> Fit {
     return Fit { score: perfect_score, edit_cost: 0, matching_sides }
   }
 
-  // `compared` would copy each source, even where case counts.
   edit_cost = if query.ignore_case {
-    edits.distance(folded(earlier), query.compared)
+    edits.distance(folded(earlier), query.folded)
   } else {
-    edits.distance(earlier, query.compared)
+    edits.distance(earlier, query.sentence)
   }
 
   score = close_score(edit_cost, max(earlier.size, query.sentence.size), matching_sides)

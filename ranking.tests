@@ -1,7 +1,7 @@
 import ./samples { sentence }
 
 fn score(earlier: Str, current: Str, sides: Sides) -> Score {
-  fit(sentence(earlier), Query(sentence(current), ignore_case: false), sides).score
+  fit(sentence(earlier), Query(sentence(current), Context {}, ignore_case: false), sides).score
 }
 
 test score {
@@ -25,7 +25,7 @@ test "neither rounding nor the bonus makes a long sentence perfect" {
 
 // Returns the score and the cost.
 fn ignoring_case(earlier: Str, current: Str, sides: Sides) -> (Int, Int) {
-  found = fit(sentence(earlier), Query(sentence(current), ignore_case: true), sides)
+  found = fit(sentence(earlier), Query(sentence(current), Context {}, ignore_case: true), sides)
   (found.score, found.edit_cost)
 }
 

@@ -33,6 +33,25 @@ pub fn Sketch.new(sentence: [Token]) -> Sketch {
   Sketch { word_bits, size: sentence.size, sentence: proof_only(sentence) }
 }
 
+// Sketches a sentence that's been folded already. `new` doesn't call this, since Stet would take
+// that for a change in how memories are saved (see saving.stet). Both have to meet the type's
+// claims.
+pub fn Sketch.of_folded(sentence: [Token], tokens: [Token]) -> Sketch {
+  proved require tokens == stated_folded(sentence)
+  claim result.sentence == sentence
+
+  var word_bits = [u64(0); 4]
+  for at, token in tokens {
+    invariant every lane in 0..4 { word_bits[lane] == bits_of(tokens[..at], lane) }
+
+    if token.is_replaceable() { continue }
+    bit = xxh.xxh32(token.text) % 256
+    word_bits[bit / 64] |= u64(1) << (bit % 64)
+  }
+
+  Sketch { word_bits, size: sentence.size, sentence: proof_only(sentence) }
+}
+
 // Returns a cost that the distance between the two folded sentences can't be below. A bit that only
 // one of them has stands for a word that the other lacks, and no edit removes or adds two words.
 // Words whose hashes collide only make the bound lower.

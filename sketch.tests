@@ -13,6 +13,13 @@ test bound {
   "stop", "<b> stop </b>"         => 4
 }
 
+test "a sentence has the same sketch if it's folded in advance" (seed: u64) {
+  var rng = random.new(seed)
+  original = samples.random_sentence(edit rng, 30)
+  tokens = samples.in_random_case(edit rng, original)
+  expect Sketch.of_folded(tokens, folded(tokens)).word_bits == Sketch(tokens).word_bits
+}
+
 test "the bound is never above the distance" (a: List<Piece>, b: List<Piece>) {
   expect Sketch(built(a)).least_distance(Sketch(built(b))) <= edits.distance(built(a), built(b))
 }

@@ -147,13 +147,15 @@ pub fn Memory.suggest(
   limit: Size = 5,
   ignore_case: Bool = false,
 ) -> List<Suggestion> {
+  spec asked = Query(sentence, context, ignore_case)
+
   // The other claims would hold for a lookup that crashed or hung.
   claim never panics
   claim terminates
 
   claim result.size <= limit
   claim every found in result { @has(found.pair) and found.score >= min_score }
-  claim every found in result { is_faithful(found, sentence, @formats, ignore_case) }
+  claim every found in result { is_faithful(found, asked, @formats) }
   claim every found in result {
     @pairs.get(found.pair) is some(details) and found.matching_sides == details.most_sides(context)
   }
@@ -161,8 +163,7 @@ pub fn Memory.suggest(
   // The best come first, no pair comes twice, and every tie is broken as README.md says.
   claim every j in 0..result.size {
     every i in 0..j {
-      result[i].pair != result[j].pair
-        and @ranks_as_high(result[i].pair, result[j].pair, sentence, context, ignore_case)
+      result[i].pair != result[j].pair and @ranks_as_high(result[i].pair, result[j].pair, asked)
     }
   }
 
@@ -171,9 +172,8 @@ pub fn Memory.suggest(
     if ranking.stated_score(pair.source, sentence, details.most_sides(context), ignore_case)
         >= min_score {
       (any found in result { found.pair == pair })
-        or (result.size == limit and every found in result {
-          @ranks_as_high(found.pair, pair, sentence, context, ignore_case)
-        })
+        or (result.size == limit
+          and every found in result { @ranks_as_high(found.pair, pair, asked) })
     }
   }
 
@@ -214,39 +214,27 @@ pub fn Memory.suggest(
   claim every found in result { keeps_unchanged_values(found, @formats) }
 
   // The pairs, their order and their scores come from a search that never sees the formats.
-  claim result.size
-    == min(limit, ranked_candidates(@pairs, sentence, context, min_score, ignore_case).size)
+  claim result.size == min(limit, ranked_candidates(@pairs, asked, min_score).size)
   claim every at, found in result {
-    candidate = ranked_candidates(@pairs, sentence, context, min_score, ignore_case)[at]
+    candidate = ranked_candidates(@pairs, asked, min_score)[at]
     found.pair == @pairs.key_at(candidate.position) and found.score == candidate.fit.score
   }
 
-  candidates = ranked_candidates(@pairs, sentence, context, min_score, ignore_case)
-  prove every candidate in candidates {
-    is_measured(@pairs, candidate, sentence, context, ignore_case)
-  }
-
+  query = Query(sentence, context, ignore_case)
+  candidates = ranked_candidates(@pairs, query, min_score)
+  prove every candidate in candidates { is_measured(@pairs, candidate, query) }
   prove every j in 0..candidates.size {
     every i in 0..j {
       @ranks_as_high(
         @pairs.key_at(candidates[i].position),
         @pairs.key_at(candidates[j].position),
-        sentence,
-        context,
-        ignore_case,
+        query,
       )
     }
   }
 
-  candidates.first_items(limit).map(
-    candidate => suggestion(
-      @pairs.key_at(candidate.position),
-      candidate.fit,
-      sentence,
-      @formats,
-      ignore_case,
-    )
-  )
+  candidates.first_items(limit)
+    .map(candidate => suggestion(@pairs.key_at(candidate.position), candidate.fit, query, @formats))
 }
 
 pub data Entry { pair: Pair, context: Context = Context {} }
