@@ -127,5 +127,11 @@ pub proof fn ignoring_case_never_lowers_a_score(
       or (ignoring.size == limit and every after in ignoring { after.score >= before.score })
   } by {
     ranking.ignoring_case_never_scores_less(before.pair.source, sentence, before.matching_sides)
+    asked = Query(sentence, context, ignore_case: true)
+    prove memory.pairs.get(before.pair) is some(details)
+      and details.rank(before.pair.source, asked).score >= before.score >= min_score
+    prove every after in ignoring {
+      if memory.ranks_as_high(after.pair, before.pair, asked) { after.score >= before.score }
+    }
   }
 }
