@@ -49,8 +49,7 @@ test "an identical source comes before a changed value, and that before a change
 }
 
 test "each kind of difference needs a person, and a replacement doesn't" {
-  var memory = Memory.new()
-  memory.add(pair("please send 3 red boxes", "bitte 3 rote Kisten senden"))
+  memory = memory_of("please send 3 red boxes", "bitte 3 rote Kisten senden")
   found = memory.suggest(sentence("send 4 big boxes today"), min_score: 0)[0]
   expect found.differences() == [
     :removed(word("please")),
@@ -59,19 +58,26 @@ test "each kind of difference needs a person, and a replacement doesn't" {
   ]
 }
 
-// Asks a memory of one pair. Returns the score and the target, and then each mark that isn't :same.
-fn lookup(stored: Pair, asked: Str, formats: Formats? = none) -> List<Text> {
+fn memory_of(
+  source: Str,
+  target: Str,
+  formats: Formats? = none,
+  context: Context = Context {},
+) -> Memory {
   var memory = Memory.new()
   memory.set_formats(formats)
-  memory.add(stored)
-  answer_to(memory, asked)
+  memory.add(pair(source, target), context)
+  memory
 }
 
-fn answer_to(memory: Memory, asked: Str) -> List<Text> {
-  described(memory.suggest(sentence(asked)))
-}
-
-fn described(found: [Suggestion]) -> List<Text> {
+// Lists the suggestions, and then each mark of the first one that isn't :same.
+fn answer(
+  memory: Memory,
+  asked: Str,
+  min_score: Score = 70,
+  ignore_case: Bool = false,
+) -> List<Text> {
+  found = memory.suggest(sentence(asked), min_score: min_score, ignore_case: ignore_case)
   var lines = listed(found)
   for mark in found[0].marks {
     match mark {
@@ -88,49 +94,49 @@ fn described(found: [Suggestion]) -> List<Text> {
 }
 
 test "floors that the translator renumbered are left for a person" {
-  floors = pair("from floor 2 to floor 3", "vom 1 zum 2 Stock")
-  expect lookup(floors, "from floor 5 to floor 3")
+  floors = memory_of("from floor 2 to floor 3", "vom 1 zum 2 Stock")
+  expect answer(floors, "from floor 5 to floor 3")
     == ["95 vom 1 zum 2 Stock", "2 to 5: converted_numbers"]
-  expect lookup(floors, "from floor 2 to floor 6")
+  expect answer(floors, "from floor 2 to floor 6")
     == ["95 vom 1 zum 2 Stock", "3 to 6: missing_from_target"]
 }
 
 test "a converted unit holds back the numbers, but not a name or a perfect match" {
-  miles = pair("@Ann ran 5 miles", "@Ann lief 5 Meilen ( 8 km )")
-  expect lookup(miles, "@Bo ran 7 miles")
+  miles = memory_of("@Ann ran 5 miles", "@Ann lief 5 Meilen ( 8 km )")
+  expect answer(miles, "@Bo ran 7 miles")
     == ["87 @Bo lief 5 Meilen ( 8 km )", "Ann to Bo: replaced", "5 to 7: converted_numbers"]
-  expect lookup(miles, "@Ann ran 5 miles") == ["100 @Ann lief 5 Meilen ( 8 km )", "needs nobody"]
+  expect answer(miles, "@Ann ran 5 miles") == ["100 @Ann lief 5 Meilen ( 8 km )", "needs nobody"]
 }
 
 test "a number that only the source has holds nothing back" {
-  expect lookup(pair("pick 1 of 3 files", "eine von 3 Dateien wählen"), "pick 1 of 4 files")
+  expect answer(memory_of("pick 1 of 3 files", "eine von 3 Dateien wählen"), "pick 1 of 4 files")
     == ["95 eine von 4 Dateien wählen", "3 to 4: replaced", "needs nobody"]
 }
 
 test "a name that's translated holds nothing back" {
-  expect lookup(pair("@Ann flew to @Munich", "@Ann flog nach @München"), "@Bo flew to @Munich")
+  expect answer(memory_of("@Ann flew to @Munich", "@Ann flog nach @München"), "@Bo flew to @Munich")
     == ["93 @Bo flog nach @München", "Ann to Bo: replaced", "needs nobody"]
 }
 
 test "a second spelling holds back the names, but not a number or a perfect match" {
-  files = pair("@Ann opened her 3 files", "@Ann öffnete @Anns 3 Dateien")
-  expect lookup(files, "@Bo opened her 4 files", english_to_german)
+  files = memory_of("@Ann opened her 3 files", "@Ann öffnete @Anns 3 Dateien", english_to_german)
+  expect answer(files, "@Bo opened her 4 files")
     == ["90 @Ann öffnete @Anns 4 Dateien", "Ann to Bo: extra_names", "3 to 4: replaced"]
-  expect lookup(files, "@Ann opened her 3 files", english_to_german)
+  expect answer(files, "@Ann opened her 3 files")
     == ["100 @Ann öffnete @Anns 3 Dateien", "needs nobody"]
-  expect lookup(pair("fly to @Munich", "nach @München ( @Munich ) fliegen"), "fly to @Cologne")
+  expect answer(memory_of("fly to @Munich", "nach @München ( @Munich ) fliegen"), "fly to @Cologne")
     == ["91 nach @München ( @Munich ) fliegen", "Munich to Cologne: extra_names"]
 }
 
 test "a name that the target repeats isn't an extra one" {
-  told = pair("@Ann told @Bo she left", "@Ann sagte @Bo dass @Ann ging")
-  expect lookup(told, "@Ann told @Cy she left", english_to_german)
+  told = memory_of("@Ann told @Bo she left", "@Ann sagte @Bo dass @Ann ging", english_to_german)
+  expect answer(told, "@Ann told @Cy she left")
     == ["95 @Ann sagte @Cy dass @Ann ging", "Bo to Cy: replaced", "needs nobody"]
 }
 
 test "tags that would come out in the wrong order are left for a person" {
-  reordered = pair("<b> red </b> wooden <i> box </i>", "<i> boîte </i> en bois <b> rouge </b>")
-  expect lookup(reordered, "<b> red <i> wooden </i> box </b>") == [
+  reordered = memory_of("<b> red </b> wooden <i> box </i>", "<i> boîte </i> en bois <b> rouge </b>")
+  expect answer(reordered, "<b> red <i> wooden </i> box </b>") == [
     "89 <i> boîte </i> en bois <b> rouge </b>",
     "</b> to <i>: tags_differ",
     "<i> to </i>: tags_differ",
@@ -139,29 +145,31 @@ test "tags that would come out in the wrong order are left for a person" {
 }
 
 test "an opening tag isn't replaced without its closing tag, but a number still is" {
-  links =
-    pair("see <a1> help </a> or <a2> page 4 </a>", "siehe <a1> Hilfe </a> oder <a2> Seite 4 </a>")
-  expect lookup(links, "see <b> help </b> or <a2> page 9 </a>") == [
+  links = memory_of(
+    "see <a1> help </a> or <a2> page 4 </a>",
+    "siehe <a1> Hilfe </a> oder <a2> Seite 4 </a>",
+  )
+  expect answer(links, "see <b> help </b> or <a2> page 9 </a>") == [
     "91 siehe <a1> Hilfe </a> oder <a2> Seite 9 </a>",
     "<a1> to <b>: tags_differ",
     "</a> to </b>: repeated_in_source",
     "4 to 9: replaced",
   ]
 
-  expect lookup(links, "see <a3> help </a> or <a2> page 4 </a>")
+  expect answer(links, "see <a3> help </a> or <a2> page 4 </a>")
     == ["97 siehe <a3> Hilfe </a> oder <a2> Seite 4 </a>", "<a1> to <a3>: replaced", "needs nobody"]
 }
 
 test "tags are replaced only if the target then has all of the sentence's" {
-  button = pair("click <b> Save </b> now", "jetzt <b> Speichern </b> klicken")
-  expect lookup(button, "click <i> Save </i> now") == [
+  button = memory_of("click <b> Save </b> now", "jetzt <b> Speichern </b> klicken")
+  expect answer(button, "click <i> Save </i> now") == [
     "90 jetzt <i> Speichern </i> klicken",
     "<b> to <i>: replaced",
     "</b> to </i>: replaced",
     "needs nobody",
   ]
 
-  expect lookup(button, "click <i> Save </i> now <br>") == [
+  expect answer(button, "click <i> Save </i> now <br>") == [
     "83 jetzt <b> Speichern </b> klicken",
     "<b> to <i>: tags_differ",
     "</b> to </i>: tags_differ",
@@ -215,8 +223,7 @@ test "surroundings can lift a source past a closer one that isn't identical" {
 }
 
 test "the bonus counts toward the least score" {
-  var memory = Memory.new()
-  memory.add(pair("send 3 red boxes", "3 rote Kisten"), between("a", "b"))
+  memory = memory_of("send 3 red boxes", "3 rote Kisten", context: between("a", "b"))
   expect memory.suggest(sentence("send 4 big boxes")).is_empty()
   expect listed(memory.suggest(sentence("send 4 big boxes"), between("a", "b")))
     == ["72 4 rote Kisten"]
@@ -247,7 +254,7 @@ test "an empty sentence is a sentence like any other" {
 }
 
 test "an empty target is a translation like any other" {
-  expect lookup(pair("close the door", ""), "close the door") == ["100 ", "needs nobody"]
+  expect answer(memory_of("close the door", ""), "close the door") == ["100 ", "needs nobody"]
 }
 
 test "a removed pair isn't suggested, and comes back without its contexts" {
@@ -338,8 +345,8 @@ test "they agree for long sentences too, at each score that decides a match" (se
 
   context = random_context(edit rng)
   ranked = model.ranked(rows, current, context.before, context.after)
-  for answer in ranked {
-    for min_score in [answer.score, min(answer.score + 1, 100)] {
+  for modeled in ranked {
+    for min_score in [modeled.score, min(modeled.score + 1, 100)] {
       expect memory.suggest(current, context, min_score, 99).map(as_answer)
         == ranked.filter(one => one.score >= min_score)
     }
@@ -453,8 +460,7 @@ const saved_json =
   `[{"pair":{"source":[{"kind":"name","text":"Ann"}],"target":[]},"context":{"before":[]}}]`
 
 test "the JSON is a list of entries" {
-  var memory = Memory.new()
-  memory.add(pair("@Ann", ""), Context { before: List<Token>() })
+  memory = memory_of("@Ann", "", context: Context { before: List<Token>() })
   expect json.encode(memory) == saved_json
   expect json.decode<Memory>(saved_json).entries() == memory.entries()
   expect json.try_decode<Memory>(saved_json.replace("name", "date")) is none
@@ -477,17 +483,14 @@ const saved_hex = "a102f526fb9c82173228baa202503bd8f3c065834361736bc0df3043"
   + "416e6ea202503bd8f3c064bc433c623ec0766b413382a7667bc7e060"
 
 test "bytes that were saved earlier are still read, and written the same way" {
-  var memory = Memory.new()
-  memory.add(pair("ask @Ann", "<b> 3"), Context { before: List<Token>() })
+  memory = memory_of("ask @Ann", "<b> 3", context: Context { before: List<Token>() })
   expect codec.hex(bytes.encode(memory)) == saved_hex
   restored = try bytes.try_decode<Memory>(try codec.from_hex(saved_hex))
   expect restored.entries() == memory.entries()
 }
 
 fn invoice() -> Memory {
-  var memory = Memory.new()
-  memory.add(pair("pay 1,250.50 euros within 30 days", "binnen 30 Tagen 1.250,50 Euro zahlen"))
-  memory
+  memory_of("pay 1,250.50 euros within 30 days", "binnen 30 Tagen 1.250,50 Euro zahlen")
 }
 
 test "formats can be set, changed and cleared, which changes no pair or date" (steps: Steps) {
@@ -589,7 +592,7 @@ test "memories with and without formats can be saved inside another value" {
 }
 
 fn check_invoice_without_formats(memory: Memory) {
-  expect answer_to(memory, "pay 12,300.70 euros within 14 days") == [
+  expect answer(memory, "pay 12,300.70 euros within 14 days") == [
     "91 binnen 30 Tagen 1.250,50 Euro zahlen",
     "1,250.50 to 12,300.70: missing_from_target",
     "30 to 14: converted_numbers",
@@ -606,7 +609,7 @@ test "an amount is carried over in the target's format, saved or not, until that
   )
 
   expect memory.formats == english_to_german
-  expect answer_to(memory, "pay 12,300.70 euros within 14 days") == [
+  expect answer(memory, "pay 12,300.70 euros within 14 days") == [
     "91 binnen 14 Tagen 12.300,70 Euro zahlen",
     "1,250.50 to 12,300.70: replaced",
     "30 to 14: replaced",
@@ -615,16 +618,15 @@ test "an amount is carried over in the target's format, saved or not, until that
 
   expect memory.suggest(sentence("pay 12,300.70 euros within 14 days"))[0].marks[1]
     == :replaced(number("1,250.50"), number("12,300.70"), 3)
-  expect answer_to(memory, "pay 1250.50 euros within 30 days")
+  expect answer(memory, "pay 1250.50 euros within 30 days")
     == ["95 binnen 30 Tagen 1250,50 Euro zahlen", "1,250.50 to 1250.50: replaced", "needs nobody"]
 
   memory.set_formats(none)
   check_invoice_without_formats(memory)
 }
 
-fn new_balance(amount: Str) -> List<Text> {
-  balance = pair("the balance is 950 euros", "der Saldo beträgt 950 Euro")
-  lookup(balance, "the balance is {amount} euros", english_to_german)
+fn balance() -> Memory {
+  memory_of("the balance is 950 euros", "der Saldo beträgt 950 Euro", english_to_german)
 }
 
 test "a new number keeps its sign, its digits and its grouping" {
@@ -636,29 +638,29 @@ test "a new number keeps its sign, its digits and its grouping" {
     ("123,456,789,012,345,678,901.10", "123.456.789.012.345.678.901,10"),
   )
 
-  expect new_balance(amount)
+  expect answer(balance(), "the balance is {amount} euros")
     == ["95 der Saldo beträgt {written} Euro", "950 to {amount}: replaced", "needs nobody"]
 }
 
 test "one that doesn't read in the source's format is left for a person" {
   amount = each("1,05", "0,500", "10:30")
-  expect new_balance(amount) == ["95 der Saldo beträgt 950 Euro", "950 to {amount}: number_format"]
+  expect answer(balance(), "the balance is {amount} euros")
+    == ["95 der Saldo beträgt 950 Euro", "950 to {amount}: number_format"]
 }
 
 test "a number's counterpart is the one that reads alike, and not the one that looks alike" {
-  recipe = pair("mix 1,500 g with 1.500 l", "1.500 g mit 1,500 l mischen")
-  expect lookup(recipe, "mix 2,000 g with 1.500 l", english_to_german)
+  recipe = memory_of("mix 1,500 g with 1.500 l", "1.500 g mit 1,500 l mischen", english_to_german)
+  expect answer(recipe, "mix 2,000 g with 1.500 l")
     == ["95 2.000 g mit 1,500 l mischen", "1,500 to 2,000: replaced", "needs nobody"]
 }
 
-fn new_section(section: Str) -> List<Text> {
-  reference = pair("see section 3.2 on page 14", "siehe Abschnitt 3.2 auf Seite 14")
-  lookup(reference, "see section {section} on page 15", english_to_german)
+fn reference() -> Memory {
+  memory_of("see section 3.2 on page 14", "siehe Abschnitt 3.2 auf Seite 14", english_to_german)
 }
 
 test "a number that replaces a label is copied" {
   section = each("4.1", "4.1.2", "4")
-  expect new_section(section) == [
+  expect answer(reference(), "see section {section} on page 15") == [
     "91 siehe Abschnitt {section} auf Seite 15",
     "3.2 to {section}: replaced",
     "14 to 15: replaced",
@@ -667,14 +669,12 @@ test "a number that replaces a label is copied" {
 }
 
 test "a copy that would read as another number is left for a person, and holds nothing back" {
-  expect new_section("4.100")
+  expect answer(reference(), "see section 4.100 on page 15")
     == ["91 siehe Abschnitt 3.2 auf Seite 15", "3.2 to 4.100: number_format", "14 to 15: replaced"]
 }
 
-fn new_dose(dose: Str, formats: Formats?) -> List<Text> {
-  var memory = memory_of("take 500mg daily", "täglich 500mg nehmen")
-  memory.set_formats(formats)
-  described(memory.suggest([word("take"), number(dose), word("daily")]))
+fn prescription(formats: Formats?) -> Memory {
+  memory_of("take 500mg daily", "täglich 500mg nehmen", formats)
 }
 
 fn copied_dose(dose: Str) -> List<Text> {
@@ -683,35 +683,35 @@ fn copied_dose(dose: Str) -> List<Text> {
 
 test "a number isn't copied if it has a figure that misleads" {
   dose = each("1,000mg", "1.125%", "$1,050", "\u{2212}1,050", "5-1,000mg", "1,05mg", "v4.100")
-  expect new_dose(dose, english_to_german)
+  expect answer(prescription(english_to_german), "take {dose} daily")
     == ["91 täglich 500mg nehmen", "500mg to {dose}: number_format"]
 }
 
 test "it's copied if each figure reads alike, or doesn't read in the target's format" {
   dose = each("250mg", "1000mg", "2.5mg", "10:30", "$1,050.50", "v4.1.2")
-  expect new_dose(dose, english_to_german) == copied_dose(dose)
+  expect answer(prescription(english_to_german), "take {dose} daily") == copied_dose(dose)
 }
 
 test "no figure misleads without formats, or with the same one on both sides" {
   formats = each(none, some(Formats { source: samples.english, target: samples.english }))
-  expect new_dose("1,000mg", formats) == copied_dose("1,000mg")
+  expect answer(prescription(formats), "take 1,000mg daily") == copied_dose("1,000mg")
 }
 
 test "a figure that misleads holds back no other number" {
-  course = pair("take 500mg for 3 days", "3 Tage 500mg nehmen")
-  expect lookup(course, "take 1,000mg for 5 days", english_to_german)
+  course = memory_of("take 500mg for 3 days", "3 Tage 500mg nehmen", english_to_german)
+  expect answer(course, "take 1,000mg for 5 days")
     == ["90 5 Tage 500mg nehmen", "500mg to 1,000mg: number_format", "3 to 5: replaced"]
 }
 
 test "a label whose own figure misleads isn't replaced, since it may be another amount" {
-  recipe = pair("mix 1,500g with 1.500g", "1.500g mit 1,500g mischen")
-  expect lookup(recipe, "mix 800g with 1.500g", english_to_german)
+  recipe = memory_of("mix 1,500g with 1.500g", "1.500g mit 1,500g mischen", english_to_german)
+  expect answer(recipe, "mix 800g with 1.500g")
     == ["93 1.500g mit 1,500g mischen", "1,500g to 800g: number_format"]
 }
 
 test "two numbers of a source that read alike are a repeated one" {
-  parts = pair("send 1,000 of 1000 parts", "1.000 Teile senden")
-  expect lookup(parts, "send 900 of 1000 parts", english_to_german)
+  parts = memory_of("send 1,000 of 1000 parts", "1.000 Teile senden", english_to_german)
+  expect answer(parts, "send 900 of 1000 parts")
     == ["95 1.000 Teile senden", "1,000 to 900: repeated_in_source"]
 }
 
@@ -722,14 +722,13 @@ test "a number needs exactly one counterpart, in a target whose numbers all are 
     ("2,5 cm ( 25 mm ) schneiden", "converted_numbers"),
   )
 
-  expect lookup(pair("cut 2.5 cm", target), "cut 3.5 cm", english_to_german)
+  expect answer(memory_of("cut 2.5 cm", target, english_to_german), "cut 3.5 cm")
     == ["91 {target}", "2.5 to 3.5: {reason}"]
 }
 
 test "a number that's grouped with spaces is still one token" {
-  var memory = Memory.new()
-  memory.add(pair("noch 1.000 Stück", "encore 1000 pièces"))
-  memory.set_formats(Formats { source: german, target: french })
+  to_french = Formats { source: german, target: french }
+  memory = memory_of("noch 1.000 Stück", "encore 1000 pièces", to_french)
   found = memory.suggest(sentence("noch 12.500,5 Stück"))[0]
   expect found.score == 91 and not found.needs_human()
   expect found.target == [word("encore"), number("12\u{202f}500,5"), word("pièces")]
@@ -756,45 +755,31 @@ test "formats change the targets as the model says, and never the ranking" (seed
     == model.ranked(rows, current, context.before, context.after, formats)
 }
 
-fn memory_of(source: Str, target: Str, context: Context = Context {}) -> Memory {
-  var memory = Memory.new()
-  memory.add(pair(source, target), context)
-  memory
-}
-
-fn Memory.ignoring_case(self, asked: Str) -> List<Suggestion> {
-  @suggest(sentence(asked), min_score: 0, ignore_case: true)
-}
-
-fn Memory.counting_case(self, asked: Str) -> List<Suggestion> {
-  @suggest(sentence(asked), min_score: 0)
-}
-
 test "a change of case costs nothing, in just the lookup that asks" {
   memory = memory_of("Delete 3 files", "3 Dateien löschen")
-  found = memory.ignoring_case("Delete 12 Files")
+  found = memory.suggest(sentence("Delete 12 Files"), ignore_case: true)
   expect listed(found) == ["91 12 Dateien löschen"]
   expect found[0].differences() == [:changed(word("files"), word("Files"), :letter_case)]
-  expect described(memory.counting_case("Delete 12 Files"))
+  expect answer(memory, "Delete 12 Files", min_score: 0)
     == ["58 12 Dateien löschen", "3 to 12: replaced", "files to Files: wording"]
 }
 
 test "words that differ only in case are lined up" {
   memory = memory_of("Save changes", "Änderungen speichern")
-  found = memory.ignoring_case("Save All Changes")
+  found = memory.suggest(sentence("Save All Changes"), min_score: 0, ignore_case: true)
   expect listed(found) == ["66 Änderungen speichern"]
   expect found[0].marks == [
     :same(word("Save")),
     :added(word("All")),
     :changed(word("changes"), word("Changes"), :letter_case),
   ]
-  expect listed(memory.counting_case("Save All Changes")) == ["33 Änderungen speichern"]
+  expect listed(memory.suggest(sentence("Save All Changes"), min_score: 0))
+    == ["33 Änderungen speichern"]
 }
 
 test "an amount among capitals is carried over in the target's format" {
-  var memory = memory_of("pay 1,250.50 euros now", "jetzt 1.250,50 Euro zahlen")
-  memory.set_formats(english_to_german)
-  expect described(memory.ignoring_case("PAY 2,000.75 EUROS NOW")) == [
+  memory = memory_of("pay 1,250.50 euros now", "jetzt 1.250,50 Euro zahlen", english_to_german)
+  expect answer(memory, "PAY 2,000.75 EUROS NOW", ignore_case: true) == [
     "93 jetzt 2.000,75 Euro zahlen",
     "pay to PAY: letter_case",
     "1,250.50 to 2,000.75: replaced",
@@ -802,13 +787,13 @@ test "an amount among capitals is carried over in the target's format" {
     "now to NOW: letter_case",
   ]
 
-  expect memory.counting_case("PAY 2,000.75 EUROS NOW")[0].score == 18
+  expect memory.suggest(sentence("PAY 2,000.75 EUROS NOW"), min_score: 0)[0].score == 18
 }
 
 test "accents count when case doesn't" {
   memory = memory_of("Tür 3 öffnen", "open door 3")
   (door, score, reason) = each(("TÜR", 91, "letter_case"), ("TUR", 58, "wording"))
-  expect described(memory.ignoring_case("{door} 4 ÖFFNEN")) == [
+  expect answer(memory, "{door} 4 ÖFFNEN", min_score: 0, ignore_case: true) == [
     "{score} open door 4",
     "Tür to {door}: {reason}",
     "3 to 4: replaced",
@@ -817,33 +802,35 @@ test "accents count when case doesn't" {
 }
 
 test "one letter is never folded into two" {
-  expect described(memory_of("Straße 3 sperren", "close road 3").ignoring_case("STRASSE 4 SPERREN"))
-    == [
-      "58 close road 4",
-      "Straße to STRASSE: wording",
-      "3 to 4: replaced",
-      "sperren to SPERREN: letter_case",
-    ]
+  memory = memory_of("Straße 3 sperren", "close road 3")
+  expect answer(memory, "STRASSE 4 SPERREN", min_score: 0, ignore_case: true) == [
+    "58 close road 4",
+    "Straße to STRASSE: wording",
+    "3 to 4: replaced",
+    "sperren to SPERREN: letter_case",
+  ]
 }
 
 test "case counts in a name, and a word never matches one" {
   memory = memory_of("call @Ann now", "ruf @Ann jetzt an")
-  expect listed(memory.ignoring_case("Call @ANN now")) == ["91 ruf @ANN jetzt an"]
-  expect described(memory.ignoring_case("Call ann now"))
+  expect answer(memory, "Call @ANN now", ignore_case: true)
+    == ["91 ruf @ANN jetzt an", "call to Call: letter_case", "Ann to ANN: replaced"]
+  expect answer(memory, "Call ann now", min_score: 0, ignore_case: true)
     == ["66 ruf @Ann jetzt an", "call to Call: letter_case", "Ann to ann: wording"]
 }
 
 test "ignoring case can change which pair comes first" {
   var memory = memory_of("print the 3 pages", "die 3 Seiten drucken")
   memory.add(pair("Print The 3 Labels", "die 3 Etiketten drucken"))
-  expect listed(memory.ignoring_case("Print The 5 Pages"))
+  asked = sentence("Print The 5 Pages")
+  expect listed(memory.suggest(asked, min_score: 0, ignore_case: true))
     == ["93 die 5 Seiten drucken", "68 die 5 Etiketten drucken"]
-  expect listed(memory.counting_case("Print The 5 Pages"))
+  expect listed(memory.suggest(asked, min_score: 0))
     == ["68 die 5 Etiketten drucken", "18 die 5 Seiten drucken"]
 }
 
 test "case counts in the surroundings" {
-  memory = memory_of("Delete 3 files", "3 Dateien löschen", between("Warning", "Cancel"))
+  memory = memory_of("Delete 3 files", "3 Dateien löschen", context: between("Warning", "Cancel"))
   context = between("WARNING", "Cancel")
   found = memory.suggest(sentence("Delete 12 Files"), context, min_score: 0, ignore_case: true)
   expect found.map(one => (one.matching_sides, one.score)) == [(1, 93)]
@@ -864,7 +851,7 @@ test "a change of case costs nothing in a tie" {
   var memory = memory_of("{lower} Page 1", "one change of case")
   memory.add(pair("{upper} PAGE 1", "many"))
   memory.add(pair("{lower} page 2", "a new number"))
-  expect listed(memory.ignoring_case("{lower} page 1"))
+  expect listed(memory.suggest(sentence("{lower} page 1"), ignore_case: true))
     == ["99 many", "99 one change of case", "99 a new number"]
 }
 
@@ -893,9 +880,9 @@ test "lookups in mixed case agree with the model, and ignoring it lowers no scor
   context = random_context(edit rng)
   for ignore_case in [false, true] {
     ranked = model.ranked(rows, current, context.before, context.after, memory.formats, ignore_case)
-    for answer in ranked {
-      expect memory.suggest(current, context, answer.score, 99, ignore_case).map(as_answer)
-        == ranked.filter(one => one.score >= answer.score)
+    for modeled in ranked {
+      expect memory.suggest(current, context, modeled.score, 99, ignore_case).map(as_answer)
+        == ranked.filter(one => one.score >= modeled.score)
     }
   }
 
@@ -906,8 +893,12 @@ test "lookups in mixed case agree with the model, and ignoring it lowers no scor
 }
 
 test "each kind of value can be held back at once, for its own reason" {
-  miles = pair("<b> @Ann ran 5 miles </b>", "<b> @Ann lief @Anns 5 Meilen ( 8 km ) </b> <br>")
-  expect lookup(miles, "<i> @Bo ran 7 miles </i>", english_to_german) == [
+  miles = memory_of(
+    "<b> @Ann ran 5 miles </b>",
+    "<b> @Ann lief @Anns 5 Meilen ( 8 km ) </b> <br>",
+    english_to_german,
+  )
+  expect answer(miles, "<i> @Bo ran 7 miles </i>") == [
     "83 <b> @Ann lief @Anns 5 Meilen ( 8 km ) </b> <br>",
     "<b> to <i>: tags_differ",
     "Ann to Bo: extra_names",
@@ -917,9 +908,9 @@ test "each kind of value can be held back at once, for its own reason" {
 }
 
 test "a number is replaced beside an extra name, a change of case and a figure that misleads" {
-  var memory = memory_of("@Ann takes 500mg for 3 days", "@Ann nimmt @Anns 500mg 3 Tage")
-  memory.set_formats(english_to_german)
-  expect described(memory.ignoring_case("@Bo TAKES 1,000mg for 5 days")) == [
+  memory =
+    memory_of("@Ann takes 500mg for 3 days", "@Ann nimmt @Anns 500mg 3 Tage", english_to_german)
+  expect answer(memory, "@Bo TAKES 1,000mg for 5 days", ignore_case: true) == [
     "87 @Ann nimmt @Anns 500mg 5 Tage",
     "Ann to Bo: extra_names",
     "takes to TAKES: letter_case",
@@ -929,31 +920,38 @@ test "a number is replaced beside an extra name, a change of case and a figure t
 }
 
 test "which figures mislead depends on the direction of the translation" {
-  dose = pair("täglich 500mg nehmen", "take 500mg daily")
   to_english = Formats { source: german, target: samples.english }
-  expect lookup(dose, "täglich 1.000mg nehmen", to_english)
+  dose = memory_of("täglich 500mg nehmen", "take 500mg daily", to_english)
+  expect answer(dose, "täglich 1.000mg nehmen")
     == ["91 take 500mg daily", "500mg to 1.000mg: number_format"]
-  expect lookup(dose, "täglich 2,5mg nehmen", to_english)
+  expect answer(dose, "täglich 2,5mg nehmen")
     == ["91 take 2,5mg daily", "500mg to 2,5mg: replaced", "needs nobody"]
 }
 
 test "a conversion that changed nothing is taken for a copy, unless it's stored as a word" {
-  expect lookup(pair("opens at 12 pm", "öffnet um 12 Uhr"), "opens at 3 pm", english_to_german)
+  expect answer(memory_of("opens at 12 pm", "öffnet um 12 Uhr", english_to_german), "opens at 3 pm")
     == ["93 öffnet um 3 Uhr", "12 to 3: replaced", "needs nobody"]
-  expect lookup(pair("opens at 12 pm", "öffnet um '12 Uhr"), "opens at 3 pm", english_to_german)
-    == ["93 öffnet um 12 Uhr", "12 to 3: missing_from_target"]
+  expect answer(
+    memory_of("opens at 12 pm", "öffnet um '12 Uhr", english_to_german),
+    "opens at 3 pm",
+  ) == ["93 öffnet um 12 Uhr", "12 to 3: missing_from_target"]
 }
 
 test "storing a converted number as a word only helps if the others are words too" {
-  expect lookup(pair("run 5 miles", "5 Meilen ( '8 km ) laufen"), "run 7 miles", english_to_german)
-    == ["91 7 Meilen ( 8 km ) laufen", "5 to 7: replaced", "needs nobody"]
-  expect lookup(pair("run 5 miles", "'5 Meilen ( '8 km ) laufen"), "run 7 miles", english_to_german)
-    == ["91 5 Meilen ( 8 km ) laufen", "5 to 7: missing_from_target"]
+  expect answer(
+    memory_of("run 5 miles", "5 Meilen ( '8 km ) laufen", english_to_german),
+    "run 7 miles",
+  ) == ["91 7 Meilen ( 8 km ) laufen", "5 to 7: replaced", "needs nobody"]
+  expect answer(
+    memory_of("run 5 miles", "'5 Meilen ( '8 km ) laufen", english_to_german),
+    "run 7 miles",
+  ) == ["91 5 Meilen ( 8 km ) laufen", "5 to 7: missing_from_target"]
 }
 
 test "a new name or date is copied untranslated" {
-  flight = pair("fly to @Paris on 01/01/2027", "am 01/01/2027 nach @Paris fliegen")
-  expect lookup(flight, "fly to @Munich on 03/04/2027", english_to_german) == [
+  flight =
+    memory_of("fly to @Paris on 01/01/2027", "am 01/01/2027 nach @Paris fliegen", english_to_german)
+  expect answer(flight, "fly to @Munich on 03/04/2027") == [
     "90 am 03/04/2027 nach @Munich fliegen",
     "Paris to Munich: replaced",
     "01/01/2027 to 03/04/2027: replaced",
