@@ -284,39 +284,54 @@ table neighbor(side: Side) -> List<Token>? {
 type Step = add(Tiny, (Side, Side)) | retranslate(u8, Tiny) | repeat(u8, (Side, Side)) | remove(u8)
 type Steps = List<Step> where it.size <= 16
 
-// Takes the steps in both a memory and a plain list.
-fn after_steps(steps: [Step]) -> (Memory, List<model.Row>) {
-  var memory = Memory.new(), rows = List<model.Row>()
+// A memory, and the same additions as rows for the model.
+data Twins { memory: Memory = Memory.new(), rows: List<model.Row> = [] }
+
+fn Twins.add(edit self, stored: Pair, context: Context) {
+  @memory.add(stored, context)
+  @rows.push(model.Row {
+    source: stored.source,
+    target: stored.target,
+    before: context.before,
+    after: context.after,
+  })
+}
+
+fn Twins.remove(edit self, stored: Pair) {
+  _ = @memory.remove(stored)
+  @rows.retain(row => row.source != stored.source or row.target != stored.target)
+}
+
+fn entry_of(row: model.Row) -> Entry {
+  Entry {
+    pair: Pair { source: row.source, target: row.target },
+    context: Context { before: row.before, after: row.after },
+  }
+}
+
+fn after_steps(steps: [Step]) -> Twins {
+  var twins = Twins {}
   for step in steps {
-    var row = model.Row { source: words("red box"), target: words("Kiste") }
-    if step is :retranslate(pick, _) | :repeat(pick, _) | :remove(pick) and not rows.is_empty() {
-      row = rows[Int(pick) % rows.size]
+    var entry = Entry { pair: pair("red box", "Kiste") }
+    if step is :retranslate(pick, _) | :repeat(pick, _) | :remove(pick)
+        and not twins.rows.is_empty() {
+      entry = entry_of(twins.rows[Int(pick) % twins.rows.size])
     }
 
     if step is :add(source, _) {
-      (row.source, row.target) = (built(source), built(source).reversed())
+      entry.pair = Pair { source: built(source), target: built(source).reversed() }
     }
 
-    if step is :retranslate(_, target) { row.target = built(target) }
-    if step is :add(_, sides) | :repeat(_, sides) {
-      (row.before, row.after) = (neighbor(sides.0), neighbor(sides.1))
-    }
-
-    stored = Pair { source: row.source, target: row.target }
-    if step is :remove(_) {
-      _ = memory.remove(stored)
-      rows.retain(other => other.source != row.source or other.target != row.target)
-    } else {
-      memory.add(stored, Context { before: row.before, after: row.after })
-      rows.push(row)
-    }
+    if step is :retranslate(_, target) { entry.pair.target = built(target) }
+    if step is :add(_, sides) | :repeat(_, sides) { entry.context = context_of(sides) }
+    if step is :remove(_) { twins.remove(entry.pair) } else { twins.add(entry.pair, entry.context) }
   }
 
-  (memory, rows)
+  twins
 }
 
 test "suggestions agree with the model" (steps: Steps, asked: Tiny, sides: (Side, Side)) {
-  (memory, rows) = after_steps(steps)
+  Twins { memory, rows } = after_steps(steps)
   context = context_of(sides)
   for current in [built(asked)] + rows.last_items(2).map(row => row.source) {
     ranked = model.ranked(rows, current, context.before, context.after)
@@ -333,20 +348,19 @@ fn random_context(edit rng: Rng) -> Context {
 }
 
 test "they agree for long sentences too, at each score that decides a match" (seed: u64) {
-  var rng = random.new(seed), memory = Memory.new(), rows = List<model.Row>()
+  var rng = random.new(seed), twins = Twins {}
   current = random_sentence(edit rng, 30)
   for _ in 0..6 {
     source = edited(edit rng, current)
     target = edited(edit rng, source.reversed())
-    stored = random_context(edit rng)
-    memory.add(Pair { source, target }, stored)
-    rows.push(model.Row { source, target, before: stored.before, after: stored.after })
+    twins.add(Pair { source, target }, random_context(edit rng))
   }
 
+  Twins { memory, rows } = twins
   context = random_context(edit rng)
   ranked = model.ranked(rows, current, context.before, context.after)
-  for modeled in ranked {
-    for min_score in [modeled.score, min(modeled.score + 1, 100)] {
+  for expected in ranked {
+    for min_score in [expected.score, min(expected.score + 1, 100)] {
       expect memory.suggest(current, context, min_score, 99).map(as_answer)
         == ranked.filter(one => one.score >= min_score)
     }
@@ -405,7 +419,7 @@ test "a memory that's saved and read back gives the same suggestions" (
   asked: Tiny,
   sides: (Side, Side),
 ) {
-  (memory, _) = after_steps(steps)
+  memory = after_steps(steps).memory
   restored = try each(
     bytes.try_decode<Memory>(bytes.encode(memory)),
     json.try_decode<Memory>(json.encode(memory)),
@@ -442,14 +456,10 @@ test "so are thousands of pairs, and thousands of contexts of one pair" {
 }
 
 test "the entries are each addition that's still stored, oldest first" (steps: Steps) {
-  (memory, rows) = after_steps(steps)
+  Twins { memory, rows } = after_steps(steps)
   var expected = List<Entry>()
   for at, row in rows {
-    if rows[at + 1..].has(row) { continue }
-    expected.push(Entry {
-      pair: Pair { source: row.source, target: row.target },
-      context: Context { before: row.before, after: row.after },
-    })
+    if not rows[at + 1..].has(row) { expected.push(entry_of(row)) }
   }
 
   expect memory.entries() == expected
@@ -494,7 +504,7 @@ fn invoice() -> Memory {
 }
 
 test "formats can be set, changed and cleared, which changes no pair or date" (steps: Steps) {
-  var memory = after_steps(steps).0
+  var memory = after_steps(steps).memory
   before = memory.entries()
   expect memory.formats is none
   changes: List<Formats?> = [english_to_german, Formats { source: german, target: french }, none]
@@ -735,20 +745,19 @@ test "a number that's grouped with spaces is still one token" {
 }
 
 test "formats change the targets as the model says, and never the ranking" (seed: u64) {
-  var rng = random.new(seed), memory = Memory.new(), rows = List<model.Row>()
+  var rng = random.new(seed), twins = Twins {}
   formats = samples.random_formats(edit rng)
   current = samples.with_numbers(edit rng, formats.source)
   for _ in 0..8 {
     source = samples.with_new_values(edit rng, current, formats.source)
     target = samples.translated(edit rng, source, formats)
-    stored = random_context(edit rng)
-    memory.add(Pair { source, target }, stored)
-    rows.push(model.Row { source, target, before: stored.before, after: stored.after })
+    twins.add(Pair { source, target }, random_context(edit rng))
   }
 
   context = random_context(edit rng)
-  without = memory.suggest(current, context)
-  memory.set_formats(formats)
+  without = twins.memory.suggest(current, context)
+  twins.memory.set_formats(formats)
+  Twins { memory, rows } = twins
   expect memory.suggest(current, context).map(one => (one.pair, one.score, one.matching_sides))
     == without.map(one => (one.pair, one.score, one.matching_sides))
   expect memory.suggest(current, context, 0, 99).map(as_answer)
@@ -863,26 +872,25 @@ test "a memory that was saved by an earlier version can be asked to ignore case"
 }
 
 test "lookups in mixed case agree with the model, and ignoring it lowers no score" (seed: u64) {
-  var rng = random.new(seed), memory = Memory.new(), rows = List<model.Row>()
+  var rng = random.new(seed), twins = Twins {}
   formats = samples.random_formats(edit rng)
-  if rng.below(2) == 0 { memory.set_formats(formats) }
+  if rng.below(2) == 0 { twins.memory.set_formats(formats) }
   original = random_sentence(edit rng, 8) + samples.with_numbers(edit rng, formats.source)
   for _ in 0..6 {
     changed = edited(edit rng, original)
     source = samples.in_random_case(edit rng, changed)
     target = samples.translated(edit rng, source, formats)
-    stored = random_context(edit rng)
-    memory.add(Pair { source, target }, stored)
-    rows.push(model.Row { source, target, before: stored.before, after: stored.after })
+    twins.add(Pair { source, target }, random_context(edit rng))
   }
 
+  Twins { memory, rows } = twins
   current = samples.in_random_case(edit rng, original)
   context = random_context(edit rng)
   for ignore_case in [false, true] {
     ranked = model.ranked(rows, current, context.before, context.after, memory.formats, ignore_case)
-    for modeled in ranked {
-      expect memory.suggest(current, context, modeled.score, 99, ignore_case).map(as_answer)
-        == ranked.filter(one => one.score >= modeled.score)
+    for expected in ranked {
+      expect memory.suggest(current, context, expected.score, 99, ignore_case).map(as_answer)
+        == ranked.filter(one => one.score >= expected.score)
     }
   }
 
