@@ -1,5 +1,5 @@
 import random
-import ./samples { Piece, built, sentence }
+import ./samples { Piece, built, edited, in_random_case, random_sentence, sentence }
 
 fn bound(a: Str, b: Str) -> Int { Sketch(sentence(a)).least_distance(Sketch(sentence(b))) }
 
@@ -15,8 +15,8 @@ test bound {
 
 test "a sentence has the same sketch if it's folded in advance" (seed: u64) {
   var rng = random.new(seed)
-  original = samples.random_sentence(edit rng, 30)
-  tokens = samples.in_random_case(edit rng, original)
+  original = random_sentence(edit rng, 30)
+  tokens = in_random_case(edit rng, original)
   expect Sketch.of_folded(tokens, folded(tokens)).word_bits == Sketch(tokens).word_bits
 }
 
@@ -26,27 +26,19 @@ test "the bound is never above the distance" (a: List<Piece>, b: List<Piece>) {
 
 test "nor is it for long sentences, whose hashes collide, after a few edits" (seed: u64) {
   var rng = random.new(seed)
-  earlier = List.filled_by(1 + rng.below(80), _ => random_token(edit rng))
-  var current = copy earlier
-  for _ in 0..rng.below(6) {
-    at = rng.below(current.size + 1)
-    if at < current.size and rng.below(3) > 0 { _ = current.remove(at) }
-    if rng.below(3) > 0 { current.insert(at, random_token(edit rng)) }
+  earlier = random_sentence(edit rng, 180)  // That's up to about 60 different words.
+  close = edited(edit rng, earlier)
+  for current in [close, edited(edit rng, close)] {
+    expect Sketch(earlier).least_distance(Sketch(current)) <= edits.distance(earlier, current)
   }
-
-  expect Sketch(earlier).least_distance(Sketch(current)) <= edits.distance(earlier, current)
 }
 
 test "nor is it above the distance when case is ignored" (seed: u64) {
   var rng = random.new(seed)
-  original = samples.random_sentence(edit rng, 30)
-  changed = samples.edited(edit rng, original)
-  earlier = samples.in_random_case(edit rng, original)
-  current = samples.in_random_case(edit rng, changed)
+  original = random_sentence(edit rng, 30)
+  changed = edited(edit rng, original)
+  earlier = in_random_case(edit rng, original)
+  current = in_random_case(edit rng, changed)
   expect Sketch(earlier).least_distance(Sketch(current))
     <= edits.distance(folded(earlier), folded(current))
-}
-
-fn random_token(edit rng: random.Rng) -> Token {
-  Token { kind: if rng.below(4) == 0 { :number } else { :word }, text: "{rng.below(1000)}" }
 }
