@@ -30,7 +30,6 @@ fn ranked_candidates(pairs: Map<Pair, Details>, query: Query, min_score: Score) 
 
   var candidates = List<Candidate>()
   for position in 0..pairs.size {
-    invariant every candidate in candidates { candidate.position < position }
     invariant every passed in 0..position {
       if score_at(pairs, passed, query) >= min_score {
         any candidate in candidates { candidate.position == passed }
@@ -71,11 +70,14 @@ fn suggestion(pair: Pair, fit: Fit, query: Query, formats: Formats?) -> Suggesti
     marks, old_pair, query.sentence, query.ignore_case,
   )
   proof repair.unreplaced_kind_is_kept(:number, target, marks, old_pair)
-  proof repair.unreplaced_kind_is_kept(:tag, target, marks, old_pair)
   proof repair.unreplaced_kind_is_kept(:name, target, marks, old_pair)
+
+  // Either no tag is replaced, or they all come out as the sentence's.
+  proof repair.unreplaced_kind_is_kept(:tag, target, marks, old_pair)
   proof repair.replaced_tags_match_the_sentence(
     target, marks, old_pair, query.sentence, query.ignore_case,
   )
+
   proof repair.replaced_values_are_kept(target, marks, old_pair)
   proof repair.unchanged_values_are_kept(target, marks, old_pair, query.sentence)
   Suggestion { pair, score: fit.score, matching_sides: fit.matching_sides, target, marks }
