@@ -126,7 +126,6 @@ fn mark_pairing(
 ) -> Mark {
   claim is_placed(result, pair)
   claim if pair.source.has(earlier) { is_right(result, is_certain, none, pair, ignore_case) }
-
   claim (result is :replaced(_, _, _))
     == (is_certain and earlier != current and is_unambiguous(earlier, current, pair))
 

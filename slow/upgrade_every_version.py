@@ -56,4 +56,5 @@ for version in [by_name[name] for name in sys.argv[1:]] or VERSIONS:
         if way == "store" and not version.works_in_store:
             print("skipped, since no program with a store could be built with that version")
         else:
-            print("passed, confirming", " and ".join(sorted(check_upgrade(way, version))) or "nothing")
+            confirmed = check_upgrade(way, version)
+            print("passed, confirming", " and ".join(sorted(confirmed)) or "nothing")

@@ -83,7 +83,7 @@ class Caller:
         self.release([])
 
     def name_the_uses(self):
-        """Makes the one change to a caller's code that README.md asks for, if it has such a line."""
+        """Makes the one change that README.md asks for, if the caller has such a line."""
         way = self.folder / "src/way.stet"
         lines = r"\1<bytes.Anywhere> \2\n\1<bytes.InStore> \2"
         way.write_text(re.sub(r"(Project is Bytes) (.*)", lines, way.read_text()))
